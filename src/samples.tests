@@ -1,0 +1,14 @@
+// Short ways to write the values that tests need.
+import ./auction { Bid }
+import ./entry { Entry, RequestId }
+
+pub fn at_ms(ms: Int) -> Moment { Moment.from_ms(ms) }
+
+// Gateway 0's request with this number: a bid on lot 0 that's higher than those before it.
+pub fn stamped(number: Size, deadline_ms: Int) -> Entry {
+  Entry {
+    id: RequestId { gateway: 0, number },
+    deadline: at_ms(deadline_ms),
+    command: :bid(Bid { lot: 0, paddle: number, dollars: 100 + number }),
+  }
+}
