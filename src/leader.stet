@@ -1,0 +1,121 @@
+// The leader: the replica whose log decides the order. It restamps the entries that arrive late,
+// runs the auction, and tells the followers what it has put at each position.
+import ./auction { Auction, Dollars, is_highest }
+import ./entry { Entry, History, Rank, RequestId }
+import ./hold { Hold }
+import ./messages { Packet, Placement, ToLeader, is_true_of }
+
+type Status = held(Rank) | placed(position: Size)
+
+pub type Leader {
+  follower_count: Size,
+  pub readonly hold: Hold,
+  pub readonly log: List<Placement> = [],
+  pub readonly auction: Auction,
+  history: History = History.empty(),
+  requests: Map<RequestId, Status> = Map(),
+}
+  // A request has one status, so it's never in the log twice.
+  claim every at in 0..@log.size {
+    @log[at].position == at and @requests.get(@log[at].entry.id) is some(:placed(it)) and it == at
+  }
+  claim every item in @hold.waiting.entries() { @requests.get(item.value.id) == :held(item.key) }
+  // The auction has seen the log and nothing else, and each closing entry names the right winner.
+  claim @auction.order.size == @log.size
+  claim every at in 0..@log.size { @auction.order[at] == @log[at].entry.command }
+  claim every at in 0..@log.size {
+    if @log[at].entry.command is :close(lot) and lot < @auction.reserves.size {
+      @log[at].outcome is :closed(winner)
+        and is_highest(winner, @auction.order[..at], lot, @auction.reserves[lot])
+    }
+  }
+  // The log only grows, whatever the clock reads.
+  claim every method { (old @log).is_prefix_of(@log) }
+
+pub fn Leader.new(follower_count: Size, reserves: [Dollars]) -> Leader {
+  claim result.log.is_empty() and result.auction.reserves == reserves
+
+  Leader { follower_count, hold: Hold(), auction: Auction(reserves) }
+}
+
+pub fn Leader.receive(edit self, message: ToLeader, now: Moment) -> List<Packet> {
+  claim @log == old @log
+  claim every packet in result { is_true_of(packet, @log) }
+
+  match message {
+    :submit(entry) => @submit(entry, now)
+    :probe(probe) => [probe.answer(:leader, now)]
+    :missing(follower, positions) => positions.map(position => @repair(follower, position))
+  }
+}
+
+fn Leader.submit(edit self, entry: Entry, now: Moment) -> List<Packet> {
+  match @requests.get(entry.id) {
+    some(:placed(position)) => return [reply(@log[position])]  // The first reply may be lost.
+    some(:held(_)) => return []
+    none => {}
+  }
+
+  timely = restamp_if_late(entry, @hold.passed, now)
+  if not @hold.admit(timely) { panic("a clock has reached the last Moment") }
+  @requests[entry.id] = :held(timely.rank())
+  []
+}
+
+// Gives a late entry the earliest deadline that's neither in the past nor behind the log. The log
+// is ahead of `now` if the clock has been set back.
+fn restamp_if_late(entry: Entry, passed: Rank?, now: Moment) -> Entry {
+  claim result.id == entry.id and result.command == entry.command
+  claim if hold.is_after(entry.rank(), passed) { result == entry }
+
+  if passed is some(last) and entry.rank() <= last {
+    Entry { ..entry, deadline: max(now, last.0 + 1us) }
+  } else {
+    entry
+  }
+}
+
+// Appends the entries that are due to the log.
+pub fn Leader.release(edit self, now: Moment) -> List<Packet> {
+  claim every packet in result { is_true_of(packet, @log) }
+  claim every at in old @log.size..@log.size { @log[at].entry.deadline <= now }
+
+  var packets = List<Packet>()
+  while @release_next(now) is some(placement) {
+    packets.push(reply(placement))
+    for follower in 0..@follower_count { packets.push(@repair(follower, placement.position)) }
+  }
+
+  packets
+}
+
+fn Leader.release_next(edit self, now: Moment) -> Placement? {
+  claim if result is some(placement) {
+    @log == old @log + [placement] and placement.entry.deadline <= now
+  } else {
+    @log == old @log
+  }
+
+  entry = try @hold.release(now)
+  @history.toggle(entry)
+  outcome = @auction.apply(entry.command)
+  placement = Placement { position: @log.size, entry, history: @history, outcome }
+  @requests[entry.id] = :placed(placement.position)
+  @log.push(placement)
+  placement
+}
+
+// Lets each follower find out which repairs it has missed.
+pub fn Leader.tick(self) -> List<Packet> {
+  claim every packet in result { packet is :to_follower(_, :heartbeat(_)) }
+
+  List.filled_by(@follower_count, follower => Packet.to_follower(follower, :heartbeat(@log.size)))
+}
+
+fn Leader.repair(self, follower: Size, position: Size) -> Packet {
+  :to_follower(follower, :repair(position, @log[position].entry))
+}
+
+fn reply(placement: Placement) -> Packet {
+  :to_gateway(placement.entry.id.gateway, :ordered(placement))
+}

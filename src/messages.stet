@@ -1,0 +1,49 @@
+// What the nodes say to each other. Any message may be delayed, lost or delivered twice.
+import ./auction { Outcome }
+import ./entry { Entry, History, RequestId }
+
+pub type Replica = leader | follower(Size)
+
+// An entry as it stands in the leader's log. The history covers the log up to and including it.
+pub data Placement { position: Size, entry: Entry, history: History, outcome: Outcome }
+
+// A follower's history, up to and including the entry for this request.
+pub data Vote { follower: Size, id: RequestId, history: History }
+
+pub data Probe { gateway: Size, sent: Moment }
+
+pub type ToLeader = submit(Entry) | probe(Probe) | missing(follower: Size, positions: List<Size>)
+
+pub type ToFollower =
+  | submit(Entry)
+  | probe(Probe)
+  | repair(position: Size, entry: Entry)  // The leader's log has this entry there.
+  | heartbeat(log_size: Size)
+
+pub type ToGateway =
+  | measured(replica: Replica, delay: Duration)
+  | ordered(Placement)
+  | released(Vote)   // The follower reached this history by itself, from its hold.
+  | confirmed(Vote)  // The follower has this history from the leader.
+
+pub type Packet = to_leader(ToLeader) | to_follower(Size, ToFollower) | to_gateway(Size, ToGateway)
+
+// The delay is read from two different clocks, so it includes the error between them, and may be
+// negative. That's what the gateway needs, since the replica's clock will judge the deadline.
+pub fn Probe.answer(self, replica: Replica, now: Moment) -> Packet {
+  :to_gateway(@gateway, :measured(replica, now - @sent))
+}
+
+pub spec fn is_in(placement: Placement, log: [Placement]) -> Bool {
+  placement.position < log.size and log[placement.position] == placement
+}
+
+// Whether all that a packet says about the leader's log is true of this log.
+pub spec fn is_true_of(packet: Packet, log: [Placement]) -> Bool {
+  match packet {
+    :to_gateway(_, :ordered(placement)) => is_in(placement, log)
+    :to_follower(_, :repair(position, entry)) =>
+      position < log.size and log[position].entry == entry
+    else => true
+  }
+}
