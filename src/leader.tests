@@ -1,5 +1,5 @@
 import ./messages { Probe }
-import ./samples { at_ms, stamped }
+import ./samples { at_ms, history_of, stamped }
 
 // A leader with two followers, which has released request 0 at 10 ms.
 fn started() -> Leader {
@@ -16,8 +16,7 @@ test "at its deadline, an entry goes to its gateway and to every follower" {
   expect leader.receive(:submit(stamped(0, 10)), at_ms(1)).is_empty()
   expect leader.release(at_ms(9)).is_empty()
 
-  var history = History.empty()
-  history.toggle(stamped(0, 10))
+  history = history_of([stamped(0, 10)])
   placement = Placement { position: 0, entry: stamped(0, 10), history, outcome: :leading }
   expect leader.release(at_ms(10)) == [
     :to_gateway(0, :ordered(placement)),

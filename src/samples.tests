@@ -1,6 +1,6 @@
 // Short ways to write the values that tests need.
 import ./auction { Bid }
-import ./entry { Entry, RequestId }
+import ./entry { Entry, History, RequestId }
 
 pub fn at_ms(ms: Int) -> Moment { Moment.from_ms(ms) }
 
@@ -11,4 +11,10 @@ pub fn stamped(number: Size, deadline_ms: Int) -> Entry {
     deadline: at_ms(deadline_ms),
     command: :bid(Bid { lot: 0, paddle: number, dollars: 100 + number }),
   }
+}
+
+pub fn history_of(entries: [Entry]) -> History {
+  var history = History.empty()
+  for entry in entries { history.toggle(entry) }
+  history
 }
