@@ -1,12 +1,7 @@
-import ./samples { at_ms, history_of, stamped }
+import ./samples { at_ms, stamped, vote_for }
 
-// Follower 1's vote for the last entry of this log.
-fn vote_for(log: [Entry]) -> Vote {
-  Vote { follower: 1, id: log[log.size - 1].id, history: history_of(log) }
-}
-
-fn released(log: [Entry]) -> Packet { :to_gateway(0, :released(vote_for(log))) }
-fn confirmed(log: [Entry]) -> Packet { :to_gateway(0, :confirmed(vote_for(log))) }
+fn released(log: [Entry]) -> Packet { :to_gateway(0, :released(vote_for(1, log))) }
+fn confirmed(log: [Entry]) -> Packet { :to_gateway(0, :confirmed(vote_for(1, log))) }
 
 fn Follower.hear(edit self, message: ToFollower) -> List<Packet> { @receive(message, at_ms(0)) }
 

@@ -1,6 +1,7 @@
 // Short ways to write the values that tests need.
 import ./auction { Bid }
 import ./entry { Entry, History, RequestId }
+import ./messages { Placement, Vote }
 
 pub fn at_ms(ms: Int) -> Moment { Moment.from_ms(ms) }
 
@@ -17,4 +18,15 @@ pub fn history_of(entries: [Entry]) -> History {
   var history = History.empty()
   for entry in entries { history.toggle(entry) }
   history
+}
+
+// Where the leader would put the last entry of this log.
+pub fn placed(log: [Entry]) -> Placement {
+  position = log.size - 1
+  Placement { position, entry: log[position], history: history_of(log), outcome: :leading }
+}
+
+// A follower's vote for the last entry of this log.
+pub fn vote_for(follower: Size, log: [Entry]) -> Vote {
+  Vote { follower, id: log[log.size - 1].id, history: history_of(log) }
 }
