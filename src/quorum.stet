@@ -76,3 +76,17 @@ pub fn Tally.has_mismatch(self) -> Bool {
   @placement is some(leaders)
     and @released.any(vote => vote is some(history) and history != leaders.history)
 }
+
+// A committed request. Nothing can make one without the replies that justify it.
+pub type Commit {
+  pub readonly placement: Placement,
+  pub readonly route: Route,
+  pub readonly replies: Tally,
+}
+  claim @replies.placement == @placement and @replies.route() == @route
+
+pub fn Tally.commit(self) -> Commit? {
+  claim (result is none) == (@route() is none)
+
+  Commit { placement: try @placement, route: try @route(), replies: self }
+}

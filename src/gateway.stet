@@ -1,0 +1,108 @@
+// A gateway, at the ring or in a barn. It stamps each request with a deadline, sends it to every
+// replica, and counts their replies until it commits.
+import ./auction { Command }
+import ./entry { Entry, RequestId }
+import ./estimator { Estimator, Percentile }
+import ./messages { Packet, Placement, Probe, ToGateway, is_in, is_true_of }
+import ./quorum { Commit, Tally }
+
+// A request is sent again at each tick, once it has waited for this many.
+const patience = 3
+
+data Pending { sent: Entry, tally: Tally, ticks: Size = 0 }
+
+pub data Receipt { sent: Entry, commit: Commit }
+
+// Why a request took the slow path.
+pub table Setback | description: Str {
+  restamped       | "late, restamped"
+  mismatched      | "histories differed"
+  too_few         | "too few quick replies"
+}
+
+pub fn Receipt.setback(self) -> Setback? {
+  if @commit.route == :quick { return none }
+  if @commit.placement.entry.deadline != @sent.deadline { return :restamped }
+  if @commit.replies.has_mismatch() { :mismatched } else { :too_few }
+}
+
+pub type Gateway {
+  number: Size,
+  follower_count: Size,
+  estimator: Estimator,
+  last_deadline: Moment? = none,
+  pub readonly request_count: Size = 0,
+  pending: Map<RequestId, Pending> = Map(),
+  pub readonly receipts: List<Receipt> = [],
+}
+  // A commit is never taken back.
+  claim every method { (old @receipts).is_prefix_of(@receipts) }
+
+// Whether everything that this gateway has from the leader is as it is in this log.
+pub spec fn Gateway.follows(self, log: [Placement]) -> Bool {
+  (every receipt in @receipts { is_in(receipt.commit.placement, log) })
+    and every _, request in @pending {
+      if request.tally.placement is some(placement) { is_in(placement, log) }
+    }
+}
+
+pub fn Gateway.new(number: Size, follower_count: Size, percentile: Percentile) -> Gateway {
+  claim result.follows([])
+
+  Gateway { number, follower_count, estimator: Estimator(percentile) }
+}
+
+pub fn Gateway.submit(edit self, command: Command, now: Moment) -> List<Packet> {
+  // Deadlines never go back, so that a closing entry isn't stamped ahead of the ring's last bid.
+  var deadline = now + @estimator.margin()
+  if @last_deadline is some(last) { deadline = max(deadline, last) }
+  @last_deadline = deadline
+
+  sent = Entry { id: RequestId { gateway: @number, number: @request_count }, deadline, command }
+  @request_count += 1
+  @pending[sent.id] = Pending { sent, tally: Tally(@follower_count) }
+  @to_every_replica(sent)
+}
+
+pub fn Gateway.receive(edit self, message: ToGateway) {
+  claim every log: List<Placement> {
+    if (old self).follows(log) and is_true_of(:to_gateway(@number, message), log) { @follows(log) }
+  }
+
+  match message {
+    :measured(replica, delay) => @estimator.record(replica, delay)
+    :ordered(placement) =>
+      @count(placement.entry.id, (edit tally) => tally.add_placement(placement))
+    :released(vote) => @count(vote.id, (edit tally) => tally.add_released(vote))
+    :confirmed(vote) => @count(vote.id, (edit tally) => tally.add_confirmed(vote))
+  }
+}
+
+fn Gateway.count(edit self, id: RequestId, add_reply: fn(edit Tally)) {
+  edit request = @pending.get(id) else return  // It has committed already.
+  add_reply(edit request.tally)
+  commit = request.tally.commit() else return
+  @receipts.push(Receipt { sent: request.sent, commit })
+  _ = @pending.swap_remove(id)
+}
+
+// Probes the replicas, and sends overdue requests again. Those keep their deadlines, so a replica
+// sees one entry for each request, and only the leader can give it another.
+pub fn Gateway.tick(edit self, now: Moment) -> List<Packet> {
+  probe = Probe { gateway: @number, sent: now }
+  var packets: List<Packet> = [:to_leader(:probe(probe))]
+  for follower in 0..@follower_count { packets.push(:to_follower(follower, :probe(probe))) }
+
+  for _, edit request in @pending { request.ticks += 1 }
+  for _, request in @pending {
+    if request.ticks >= patience { packets.append(@to_every_replica(request.sent)) }
+  }
+
+  packets
+}
+
+fn Gateway.to_every_replica(self, entry: Entry) -> List<Packet> {
+  var packets: List<Packet> = [:to_leader(:submit(entry))]
+  for follower in 0..@follower_count { packets.push(:to_follower(follower, :submit(entry))) }
+  packets
+}
