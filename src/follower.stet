@@ -2,7 +2,7 @@
 // repaired by the leader. Its log is the confirmed entries, followed by the tentative ones.
 import ./entry { Entry, History, RequestId }
 import ./hold { Hold }
-import ./messages { Packet, Placement, ToFollower, Vote, is_true_of }
+import ./messages { Packet, Placement, ToFollower, Vote, is_true_of, speaks_for_leader }
 
 pub type Follower {
   number: Size,
@@ -31,6 +31,7 @@ pub fn Follower.new(number: Size) -> Follower {
 }
 
 pub fn Follower.receive(edit self, message: ToFollower, now: Moment) -> List<Packet> {
+  claim every packet in result { not speaks_for_leader(packet) }
   claim every log: List<Placement> {
     if (old self).follows(log) and is_true_of(:to_follower(@number, message), log) { @follows(log) }
   }
@@ -55,6 +56,7 @@ fn Follower.submit(edit self, entry: Entry) -> List<Packet> {
 
 // Appends the entries that are due to the log, and votes for each.
 pub fn Follower.release(edit self, now: Moment) -> List<Packet> {
+  claim every packet in result { not speaks_for_leader(packet) }
   claim @confirmed == old @confirmed and identical(@early_repairs, old @early_repairs)
 
   var packets = List<Packet>()
@@ -69,6 +71,7 @@ pub fn Follower.release(edit self, now: Moment) -> List<Packet> {
 }
 
 fn Follower.repair(edit self, position: Size, entry: Entry) -> List<Packet> {
+  claim every packet in result { not speaks_for_leader(packet) }
   claim every log: List<Placement> {
     if (old self).follows(log) and position < log.size and entry == log[position].entry {
       @follows(log)

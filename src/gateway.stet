@@ -3,7 +3,7 @@
 import ./auction { Command }
 import ./entry { Entry, RequestId }
 import ./estimator { Estimator, Percentile }
-import ./messages { Packet, Placement, Probe, ToGateway, is_in, is_true_of }
+import ./messages { Packet, Placement, Probe, ToGateway, is_in, is_true_of, speaks_for_leader }
 import ./quorum { Commit, Tally }
 
 // A request is sent again at each tick, once it has waited for this many.
@@ -53,6 +53,8 @@ pub fn Gateway.new(number: Size, follower_count: Size, percentile: Percentile) -
 }
 
 pub fn Gateway.submit(edit self, command: Command, now: Moment) -> List<Packet> {
+  claim every packet in result { not speaks_for_leader(packet) }
+
   // Deadlines never go back, so that a closing entry isn't stamped ahead of the ring's last bid.
   var deadline = now + @estimator.margin()
   if @last_deadline is some(last) { deadline = max(deadline, last) }
@@ -89,6 +91,8 @@ fn Gateway.count(edit self, id: RequestId, add_reply: fn(edit Tally)) {
 // Probes the replicas, and sends overdue requests again. Those keep their deadlines, so a replica
 // sees one entry for each request, and only the leader can give it another.
 pub fn Gateway.tick(edit self, now: Moment) -> List<Packet> {
+  claim every packet in result { not speaks_for_leader(packet) }
+
   probe = Probe { gateway: @number, sent: now }
   var packets: List<Packet> = [:to_leader(:probe(probe))]
   for follower in 0..@follower_count { packets.push(:to_follower(follower, :probe(probe))) }
@@ -102,6 +106,8 @@ pub fn Gateway.tick(edit self, now: Moment) -> List<Packet> {
 }
 
 fn Gateway.to_every_replica(self, entry: Entry) -> List<Packet> {
+  claim every packet in result { not speaks_for_leader(packet) }
+
   var packets: List<Packet> = [:to_leader(:submit(entry))]
   for follower in 0..@follower_count { packets.push(:to_follower(follower, :submit(entry))) }
   packets

@@ -38,6 +38,11 @@ pub spec fn is_in(placement: Placement, log: [Placement]) -> Bool {
   placement.position < log.size and log[placement.position] == placement
 }
 
+// Only these packets say what's in the leader's log, and only the leader sends them.
+pub spec fn speaks_for_leader(packet: Packet) -> Bool {
+  packet is :to_gateway(_, :ordered(_)) | :to_follower(_, :repair(_, _))
+}
+
 // Whether all that a packet says about the leader's log is true of this log.
 pub spec fn is_true_of(packet: Packet, log: [Placement]) -> Bool {
   match packet {

@@ -1,0 +1,120 @@
+// All of the nodes, and the packets between them. Its driver chooses what happens next and what
+// the node's clock reads, but can't forge a packet. So the claims here hold for every pattern of
+// delay, loss, duplication and clock error.
+import ./auction { Command, Dollars, is_highest }
+import ./estimator { Percentile }
+import ./follower { Follower }
+import ./gateway { Gateway }
+import ./leader { Leader }
+import ./messages { Packet, Replica, is_true_of }
+
+pub type Ticket = Size  // Names a packet that's in flight.
+
+pub type Input =
+  | place(gateway: Size, command: Command)
+  | deliver(Ticket)  // The packet stays in flight until it's discarded, so it can arrive again.
+  | release(Replica)
+  | tick_gateway(Size)
+  | tick_leader
+
+pub type Cluster {
+  pub readonly leader: Leader,
+  pub readonly followers: List<Follower>,
+  pub readonly gateways: List<Gateway>,
+  pub readonly in_flight: Map<Ticket, Packet> = Map(),
+  next_ticket: Ticket = 0,
+}
+  // Every commit, and every entry that a follower has confirmed, is as it is in the leader's log.
+  claim every gateway in @gateways { gateway.follows(@leader.log) }
+  claim every follower in @followers { follower.follows(@leader.log) }
+  claim every _, packet in @in_flight { is_true_of(packet, @leader.log) }
+  // That log only grows, and no commit is taken back.
+  claim every method { (old @leader.log).is_prefix_of(@leader.log) }
+  claim every method {
+    @gateways.size == old @gateways.size and every at in 0..@gateways.size {
+      (old @gateways)[at].receipts.is_prefix_of(@gateways[at].receipts)
+    }
+  }
+
+pub fn Cluster.new(
+  follower_count: Size,
+  gateway_count: Size,
+  percentile: Percentile,
+  reserves: [Dollars],
+) -> Cluster {
+  Cluster {
+    leader: Leader(follower_count, reserves),
+    followers: List.filled_by(follower_count, number => Follower(number)),
+    gateways: List.filled_by(gateway_count, number => Gateway(number, follower_count, percentile)),
+  }
+}
+
+// Has one node act, while its own clock reads `now`. Returns the packets that it sent.
+pub fn Cluster.step(edit self, input: Input, now: Moment) -> List<Ticket> {
+  packets = match input {
+    :place(gateway, command) => @gateways[gateway].submit(command, now)
+    :deliver(ticket) => @deliver(ticket, now)
+    :release(:leader) => @leader.release(now)
+    :release(:follower(follower)) => @followers[follower].release(now)
+    :tick_gateway(gateway) => @gateways[gateway].tick(now)
+    :tick_leader => @leader.tick()
+  }
+
+  var tickets = List<Ticket>()
+  for packet in packets {
+    @in_flight[@next_ticket] = packet
+    tickets.push(@next_ticket)
+    @next_ticket += 1
+  }
+
+  tickets
+}
+
+fn Cluster.deliver(edit self, ticket: Ticket, now: Moment) -> List<Packet> {
+  claim every packet in result { is_true_of(packet, @leader.log) }
+
+  match @in_flight[ticket] {
+    :to_leader(message) => @leader.receive(message, now)
+    :to_follower(follower, message) => @followers[follower].receive(message, now)
+    :to_gateway(gateway, message) => {
+      @gateways[gateway].receive(message)
+      []
+    }
+  }
+}
+
+pub fn Cluster.discard(edit self, ticket: Ticket) { _ = @in_flight.swap_remove(ticket) }
+
+pub fn Cluster.next_deadline(self, replica: Replica) -> Moment? {
+  match replica {
+    :leader => @leader.hold.next_deadline()
+    :follower(follower) => @followers[follower].hold.next_deadline()
+  }
+}
+
+// No two commits are given the same place, and no request is given two.
+pub proof fn commits_agree(cluster: Cluster, one: Gateway, other: Gateway) {
+  require cluster.gateways.has(one) and cluster.gateways.has(other)
+
+  claim every a in one.receipts {
+    every b in other.receipts {
+      (a.commit.placement.position == b.commit.placement.position)
+        == (a.commit.placement.entry.id == b.commit.placement.entry.id)
+    }
+  }
+}
+
+// The winner that a gateway is told of is the highest valid bid that's before the closing entry
+// in the leader's log.
+pub proof fn winners_are_right(cluster: Cluster, gateway: Gateway) {
+  require cluster.gateways.has(gateway)
+
+  spec order = cluster.leader.log.map(placement => placement.entry.command)
+  spec reserves = cluster.leader.auction.reserves
+  claim every receipt in gateway.receipts {
+    if receipt.commit.placement.entry.command is :close(lot) and lot < reserves.size {
+      receipt.commit.placement.outcome is :closed(winner)
+        and is_highest(winner, order[..receipt.commit.placement.position], lot, reserves[lot])
+    }
+  }
+}

@@ -1,0 +1,161 @@
+// An adversary drives the cluster: it reorders, repeats and loses packets, and makes up a clock
+// reading for every step. The checks compare whole logs, and don't rely on the nodes' digests.
+import random
+import ./auction { Bid }
+import ./entry { Entry }
+import ./gateway { Receipt }
+
+table Shape | replicas: Size | quick: Size | slow: Size {
+  three     | 3              | 3           | 2
+  four      | 4              | 3           | 3
+  five      | 5              | 4           | 3
+}
+
+const reserves: List<Dollars> = [2, 4]
+
+// Lot 2 isn't in the catalog, and with so few amounts there are many ties.
+fn any_command(edit rng: random.Rng) -> Command {
+  lot = rng.below(3)
+  if rng.chance(0.15) { return :close(lot) }
+  :bid(Bid { lot, paddle: rng.below(100), dollars: rng.below(7) })
+}
+
+fn Cluster.replicas(self) -> List<Replica> {
+  [Replica.leader] + List.filled_by(@followers.size, number => Replica.follower(number))
+}
+
+fn Cluster.order(self) -> List<Entry> { @leader.log.map(placement => placement.entry) }
+fn Cluster.receipts(self) -> List<Receipt> { @gateways.flat_map(gateway => gateway.receipts) }
+fn Follower.whole_log(self) -> List<Entry> { @confirmed + @tentative.into_list() }
+
+fn starts_with(log: [Entry], prefix: [Entry]) -> Bool { log.first_items(prefix.size) == prefix }
+
+// Every commit so far is backed by a quorum that really has the leader's log up to it.
+fn check_quorums(cluster: Cluster, shape: Shape) {
+  order = cluster.order()
+  logs = cluster.followers.map(follower => follower.whole_log())
+  for log in logs + [order] {
+    for at in 1..log.size { expect log[at - 1].rank() < log[at].rank() }
+  }
+
+  for receipt in cluster.receipts() {
+    prefix = order[..receipt.commit.placement.position + 1]
+    match receipt.commit.route {
+      :quick => expect 1 + logs.count(log => starts_with(log, prefix)) >= shape.quick
+      :slow =>
+        expect 1 + cluster.followers.count(it => starts_with(it.confirmed, prefix)) >= shape.slow
+    }
+  }
+}
+
+// The network starts to work, and the clocks pass every deadline.
+fn heal(edit cluster: Cluster) {
+  for round in 1..=6 {
+    now = Moment.epoch() + round * 1h
+    _ = cluster.step(:tick_leader, now)
+    for gateway in 0..cluster.gateways.size { _ = cluster.step(:tick_gateway(gateway), now) }
+    for replica in cluster.replicas() { _ = cluster.step(:release(replica), now) }
+    while cluster.in_flight.keys().first() is some(ticket) {
+      _ = cluster.step(:deliver(ticket), now)
+      cluster.discard(ticket)
+    }
+  }
+}
+
+// The winning bid, from SPEC.md's words alone.
+fn model_winner(order: [Entry], lot: Size) -> Bid? {
+  var valid = List<Bid>()
+  for entry in order {
+    if entry.command == :close(lot) { break }
+    if entry.command is :bid(bid) and bid.lot == lot and bid.dollars >= reserves[lot] {
+      valid.push(bid)
+    }
+  }
+
+  highest = try valid.map(bid => bid.dollars).max()
+  valid.first_where(bid => bid.dollars == highest)
+}
+
+// Returns the receipts from before the network healed.
+fn run_adversary(seed: Int, shape: Shape) -> List<Receipt> {
+  var rng = random.new(seed), cluster = Cluster(shape.replicas - 1, 2, 95, reserves)
+  var placed: List<List<Command>> = [[], []]
+  clock_error = rng.choice([0, 5, 500]) else panic("there are choices")
+  for ms in 0..500 {
+    now = Moment.from_ms(ms + rng.between(-clock_error, clock_error))
+    gateway = rng.below(2)
+    match rng.below(100) {
+      0..=3 => {
+        command = any_command(edit rng)
+        placed[gateway].push(command)
+        _ = cluster.step(:place(gateway, command), now)
+      }
+      4 => _ = cluster.step(:tick_gateway(gateway), now)
+      5 => _ = cluster.step(:tick_leader, now)
+      6..=29 => _ = cluster.step(:release(cluster.replicas()[rng.below(shape.replicas)]), now)
+      else => {
+        ticket = rng.choice(cluster.in_flight.keys()) else continue
+        if rng.chance(0.95) { _ = cluster.step(:deliver(ticket), now) }
+        if rng.chance(0.9) { cluster.discard(ticket) }
+      }
+    }
+
+    check_quorums(cluster, shape)
+  }
+
+  (early_receipts, early_order) = (cluster.receipts(), cluster.order())
+  heal(edit cluster)
+  check_quorums(cluster, shape)
+  expect starts_with(cluster.order(), early_order)
+  check_settled(cluster, placed)
+  early_receipts
+}
+
+// Each request has committed once, as it was placed, and every replica has the same log.
+fn check_settled(cluster: Cluster, placed: [List<Command>]) {
+  order = cluster.order()
+  expect order.size == placed.sum(commands => commands.size)
+  for follower in cluster.followers { expect follower.whole_log() == order }
+  for number, gateway in cluster.gateways {
+    committed = gateway.receipts.map(receipt => receipt.commit.placement.entry)
+    expect committed.sorted_by(entry => entry.id.number).map(it => it.command) == placed[number]
+  }
+
+  for receipt in cluster.receipts() {
+    placement = receipt.commit.placement
+    expect order[placement.position] == placement.entry and placement.entry.id == receipt.sent.id
+    if placement.entry.command is :close(lot) and lot < reserves.size {
+      expect placement.outcome is :closed(winner) and winner?.bid == model_winner(order, lot)
+    }
+  }
+}
+
+test "whatever the network and the clocks do, commits are safe and complete" (
+  seed: Int,
+  shape: Shape,
+) {
+  _ = run_adversary(seed, shape)
+}
+
+test "the adversary reaches quick commits, and each kind of slow one" {
+  shape = each(Shape.all)
+  var seen = List<Receipt>()
+  for seed in 0..20 { seen.append(run_adversary(seed, shape)) }
+  expect Set.of(seen.map(receipt => receipt.setback())).size == 4
+}
+
+test "nothing commits while the leader is cut off from every follower" {
+  var cluster = Cluster(2, 1, 95, reserves)
+  _ = cluster.step(:place(0, :close(0)), Moment.epoch())
+  for round in 1..=6 {
+    now = Moment.epoch() + round * 1h
+    for input in [Input.tick_gateway(0), :release(:leader)] { _ = cluster.step(input, now) }
+    for ticket in cluster.in_flight.keys() {
+      if cluster.in_flight[ticket] is not :to_follower(_, _) {
+        _ = cluster.step(:deliver(ticket), now)
+      }
+    }
+  }
+
+  expect cluster.leader.log.size == 1 and cluster.receipts().is_empty()
+}
