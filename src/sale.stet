@@ -1,0 +1,61 @@
+// A made-up livestock sale: the catalog, and who bids what and when. Bidders don't react to the
+// results, so one seed gives the same sale on any network.
+import random
+import ./auction { Bid, Command, Dollars }
+import ./world { ring }
+
+pub data Listing { title: Text, reserve: Dollars }
+
+// `after` is the true time since the sale opened.
+pub data Action { after: Duration, gateway: Size, command: Command }
+
+pub data Sale { catalog: List<Listing>, actions: List<Action> }
+
+const livestock: List<Text> = [
+  "Angus steer", "Hereford heifer", "Jersey cow", "Suffolk ram", "Charolais bull", "Boer goats",
+  "Duroc gilts", "Merino ewes",
+]
+
+const paddles_per_gateway = 8
+const pause_between_lots = 500ms
+
+pub fn generate(seed: Int, lots: Size, bids_per_lot: Size, barns: Size) -> Sale {
+  var rng = random.stream(seed, 0), sale = Sale { catalog: [], actions: [] }, after = 0s
+  for lot in 0..lots {
+    reserve = rng.between(16, 50) * 50
+    sale.catalog.push(Listing { title: livestock[lot % livestock.size], reserve })
+
+    // Bids start at 80% of the reserve and climb unevenly. A dull lot may never reach it.
+    climb = reserve * rng.between(5, 90) / 100
+    for count in 1..=bids_per_lot {
+      after += pause_between_bids(edit rng)
+      gateway = rng.between(0, barns)
+      paddle = (gateway + 1) * 100 + rng.between(1, paddles_per_gateway)
+      dollars = (reserve * 80 / 100 + climb * count / bids_per_lot + rng.below(40)).round_up(5)
+      sale.actions.push(Action { after, gateway, command: :bid(Bid { lot, paddle, dollars }) })
+    }
+
+    after += pause_between_bids(edit rng)
+    sale.actions.push(Action { after, gateway: ring, command: :close(lot) })
+    after += pause_between_lots
+  }
+
+  sale
+}
+
+fn pause_between_bids(edit rng: random.Rng) -> Duration { rng.between(1, 30_000) * 1us }
+
+test "each lot has its bids, and then the ring closes it" (seed: Int) {
+  (bids, barns) = (each(0, 5), each(0, 3))
+  sale = generate(seed, 9, bids, barns)
+  expect sale.catalog.size == 9 and sale.actions.size == 9 * (bids + 1)
+  expect sale.actions.map(action => action.after).is_sorted()
+  for at, action in sale.actions {
+    lot = at / (bids + 1)
+    if at % (bids + 1) == bids {
+      expect action.command == :close(lot) and action.gateway == ring
+    } else {
+      expect action.command is :bid(bid) and bid.lot == lot and action.gateway <= barns
+    }
+  }
+}
