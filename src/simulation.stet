@@ -1,0 +1,207 @@
+// Runs a sale on a cluster in simulated time, and measures it by the true clock, which no node
+// sees.
+import ./cluster { Cluster, Input, Ticket }
+import ./entry { RequestId }
+import ./estimator { Percentile }
+import ./gateway { Receipt }
+import ./messages { Packet, Placement, Replica }
+import ./sale { Action, Sale }
+import ./world { Conditions, Node, World }
+
+pub data Setup {
+  seed: Int,
+  replicas: Size,
+  down: Size,  // This many followers never start.
+  barns: Size,
+  percentile: Percentile,
+  conditions: Conditions,
+} where 2 * down < replicas
+
+// One request, from when it was placed until its gateway knew that it had committed.
+pub data Trip { receipt: Receipt, margin: Duration, took: Duration }
+
+pub data Run {
+  log: List<Placement>,
+  trips: List<Trip>,                    // In the order of the log.
+  holds: Map<Replica, List<Duration>>,  // How long each live replica held what it released.
+}
+
+type Event = act(Action) | arrive(Ticket) | alarm(Replica) | tick | step_clock(Node)
+
+data Scheduled { at: Moment, sequence: Int, event: Event }
+
+fn is_sooner(a: Scheduled, b: Scheduled) -> Bool { (a.at, a.sequence) < (b.at, b.sequence) }
+
+data Departure { true_time: Moment, clock: Moment }
+
+type Simulation {
+  setup: Setup,
+  world: World,
+  cluster: Cluster,
+  now: Moment = Moment.epoch(),
+  agenda: Heap<Scheduled> = Heap(),
+  next_sequence: Int = 0,
+  alarms: Map<Replica, Moment> = Map(),
+  departures: Map<RequestId, Departure> = Map(),
+  arrivals: Map<(Replica, RequestId), Moment> = Map(),
+  trips: List<Trip> = [],
+  holds: Map<Replica, List<Duration>> = Map(),
+}
+
+// Runs until every request has committed, and every live follower has the leader's whole log.
+pub fn run(setup: Setup, sale: Sale) -> Run {
+  var simulation = Simulation(setup, sale)
+  while not simulation.has_settled(sale.actions.size) { simulation.advance() }
+  Run {
+    log: simulation.cluster.leader.log,
+    trips: simulation.trips.sorted_by(trip => trip.receipt.commit.placement.position),
+    holds: simulation.holds,
+  }
+}
+
+fn Simulation.new(setup: Setup, sale: Sale) -> Simulation {
+  reserves = sale.catalog.map(listing => listing.reserve)
+  var simulation = Simulation {
+    setup,
+    world: World(setup.conditions, setup.barns, setup.seed),
+    cluster: Cluster(setup.replicas - 1, setup.barns + 1, setup.percentile, reserves),
+  }
+
+  for gateway in 0..=setup.barns { simulation.step_clock(:gateway(gateway)) }
+  for replica in setup.live_replicas() {
+    simulation.step_clock(:replica(replica))
+    simulation.holds[replica] = []
+  }
+
+  // The sale opens once the gateways have had time to measure their delays.
+  simulation.schedule(0s, :tick)
+  warm_up = setup.conditions.tick_interval() * estimator.window
+  for action in sale.actions { simulation.schedule(warm_up + action.after, :act(action)) }
+  simulation
+}
+
+fn Setup.live_followers(self) -> Size { @replicas - 1 - @down }
+
+fn Setup.live_replicas(self) -> List<Replica> {
+  [Replica.leader] + List.filled_by(@live_followers(), follower => Replica.follower(follower))
+}
+
+fn Simulation.has_settled(self, requests: Size) -> Bool {
+  @trips.size == requests
+    and @cluster.followers[..@setup.live_followers()].all(it => it.confirmed.size == requests)
+}
+
+fn Simulation.schedule(edit self, wait: Duration, event: Event) {
+  @agenda.push(Scheduled { at: @now + wait, sequence: @next_sequence, event }, is_sooner)
+  @next_sequence += 1
+}
+
+fn Simulation.advance(edit self) {
+  next = @agenda.pop(is_sooner) else panic("a tick is always scheduled")
+  @now = next.at
+  match next.event {
+    :act(action) => @act(action)
+    :arrive(ticket) => @arrive(ticket)
+    :alarm(replica) => @release_due(replica)
+    :tick => @tick()
+    :step_clock(node) => @step_clock(node)
+  }
+}
+
+fn Simulation.act(edit self, action: Action) {
+  node = Node.gateway(action.gateway)
+  number = @cluster.gateways[action.gateway].request_count
+  @departures[RequestId { gateway: action.gateway, number }] = Departure {
+    true_time: @now,
+    clock: @world.clock(node, @now),
+  }
+
+  @step(node, :place(action.gateway, action.command))
+}
+
+fn Simulation.arrive(edit self, ticket: Ticket) {
+  packet = @cluster.in_flight[ticket]
+  match destination(packet) {
+    :replica(replica) => {
+      if packet is :to_leader(:submit(entry)) | :to_follower(_, :submit(entry)) {
+        _ = @arrivals.get_or_insert((replica, entry.id), @now)
+      }
+
+      @step(:replica(replica), :deliver(ticket))
+      @release_due(replica)
+    }
+    :gateway(gateway) => {
+      known = @cluster.gateways[gateway].receipts.size
+      @step(:gateway(gateway), :deliver(ticket))
+      if @cluster.gateways[gateway].receipts.get(known) is some(receipt) { @record_trip(receipt) }
+    }
+  }
+
+  @cluster.discard(ticket)
+}
+
+fn Simulation.record_trip(edit self, receipt: Receipt) {
+  departure = @departures[receipt.sent.id]
+  margin = receipt.sent.deadline - departure.clock
+  @trips.push(Trip { receipt, margin, took: @now - departure.true_time })
+}
+
+// Lets a replica release what's due, and sets an alarm for when its clock will reach the next
+// deadline. An alarm that's out of date is harmless, since the replica reads its clock again.
+fn Simulation.release_due(edit self, replica: Replica) {
+  tickets = @cluster.step(:release(replica), @world.clock(:replica(replica), @now))
+  for ticket in tickets {
+    if released_request(@cluster.in_flight[ticket]) is some(id) {
+      @holds[replica].push(@now - @arrivals[(replica, id)])
+    }
+  }
+
+  @transmit(:replica(replica), tickets)
+  deadline = @cluster.next_deadline(replica) else return
+  wait = deadline - @world.clock(:replica(replica), @now)
+  if @alarms.put(replica, @now + wait) != @now + wait { @schedule(wait, :alarm(replica)) }
+}
+
+// Ticks come from steady timers, which a step of the clock doesn't move.
+fn Simulation.tick(edit self) {
+  @step(:replica(:leader), :tick_leader)
+  for gateway in 0..=@setup.barns { @step(:gateway(gateway), :tick_gateway(gateway)) }
+  @schedule(@setup.conditions.tick_interval(), :tick)
+}
+
+fn Simulation.step_clock(edit self, node: Node) {
+  @schedule(@world.step_clock(node), :step_clock(node))
+  if node is :replica(replica) { @release_due(replica) }
+}
+
+fn Simulation.step(edit self, node: Node, input: Input) {
+  @transmit(node, @cluster.step(input, @world.clock(node, @now)))
+}
+
+fn Simulation.transmit(edit self, from: Node, tickets: [Ticket]) {
+  for ticket in tickets {
+    to = destination(@cluster.in_flight[ticket])
+    is_down = to is :replica(:follower(follower)) and follower >= @setup.live_followers()
+    if not is_down and @world.transit(from, to) is some(wait) {
+      @schedule(wait, :arrive(ticket))
+    } else {
+      @cluster.discard(ticket)
+    }
+  }
+}
+
+fn destination(packet: Packet) -> Node {
+  match packet {
+    :to_leader(_) => :replica(:leader)
+    :to_follower(follower, _) => :replica(:follower(follower))
+    :to_gateway(gateway, _) => :gateway(gateway)
+  }
+}
+
+fn released_request(packet: Packet) -> RequestId? {
+  match packet {
+    :to_gateway(_, :ordered(placement)) => placement.entry.id
+    :to_gateway(_, :released(vote)) => vote.id
+    else => none
+  }
+}

@@ -1,0 +1,86 @@
+import ./auction { Bid }
+import ./sale { Listing }
+
+const calm = Conditions { delay: 20ms, jitter: 0s, clock_error: 0s, loss: 0 }
+const three = Setup { seed: 1, replicas: 3, down: 0, barns: 2, percentile: 95, conditions: calm }
+
+fn bid_from(gateway: Size, after: Duration, dollars: Int) -> Action {
+  Action { after, gateway, command: :bid(Bid { lot: 0, paddle: gateway, dollars }) }
+}
+
+fn one_lot(actions: [Action]) -> Sale {
+  Sale { catalog: [Listing { title: "Angus steer", reserve: 100 }], actions }
+}
+
+test "on a calm network, every request is quick, and takes one round trip with no holding" {
+  result = run(three, sale.generate(1, 2, 20, 2))
+  expect result.trips.size == 42
+  for trip in result.trips {
+    one_way = [10ms, 20ms, 30ms][trip.receipt.sent.id.gateway]
+    expect trip.receipt.setback() is none and trip.margin == one_way and trip.took == one_way * 2
+  }
+
+  for _, holds in result.holds { expect holds == List.filled(42, 0s) }
+}
+
+test "a bid that's placed before the hammer counts only if its deadline is before it too" {
+  hammer = Action { after: 25ms, gateway: 0, command: :close(0) }
+  result = run(three, one_lot([bid_from(2, 0ms, 150), bid_from(2, 10ms, 200), hammer]))
+  expect result.log.map(placement => placement.outcome)
+      is [:leading, :closed(some(winner)), :after_close]
+    and winner.bid.dollars == 150
+}
+
+test "with jitter, an entry is held from its arrival until its deadline" {
+  setup = Setup { ..three, conditions: Conditions { ..calm, jitter: 2ms } }
+  result = run(setup, sale.generate(1, 2, 20, 0))
+  holds = result.holds[:leader]
+  expect holds.size == 42 and holds.count(held => held > 0s) > 35
+
+  // Nothing arrives sooner than the ring's 10 ms.
+  for at, trip in result.trips { expect 0s <= holds[at] <= trip.margin - 10ms }
+}
+
+test "five replicas stay quick with one down, and take the slow path with two" {
+  (down, expected) = each((1, none), (2, some(gateway.Setback.too_few)))
+  result = run(Setup { ..three, replicas: 5, down }, sale.generate(1, 1, 10, 2))
+  expect result.trips.map(trip => trip.receipt.setback()) == List.filled(11, expected)
+  expect result.holds.size == 5 - down
+}
+
+test "heavy jitter makes the leader restamp some bids, always to later deadlines" {
+  setup = Setup { ..three, percentile: 50, conditions: Conditions { ..calm, jitter: 30ms } }
+  trips = run(setup, sale.generate(1, 2, 40, 2)).trips
+  expect trips.any(trip => trip.receipt.setback() == :restamped)
+  for trip in trips {
+    expect trip.receipt.commit.placement.entry.deadline >= trip.receipt.sent.deadline
+  }
+}
+
+table Scale | span: Duration {
+  zero      | 0s
+  small     | 3ms
+  large     | 400ms
+  huge      | 30s
+}
+
+type Few = Int where 0 <= it <= 3
+type Loss = Int where 0 <= it <= 50
+
+test "under any conditions, everything that's placed commits once, at its place in the log" (
+  seed: Int,
+  scales: (Scale, Scale, Scale),
+  loss: Loss,
+  down: Few,
+  spare: Few,
+  percentile: Percentile,
+) {
+  (delay, jitter, clock_error) = (scales.0.span, scales.1.span, scales.2.span)
+  conditions = Conditions { delay, jitter, clock_error, loss }
+  setup = Setup { seed, replicas: 2 * down + 1 + spare, down, barns: 2, percentile, conditions }
+  planned = sale.generate(seed, 2, 6, 2)
+  result = run(setup, planned)
+  expect result.trips.map(trip => trip.receipt.commit.placement) == result.log
+  expect result.log.map(placement => "{placement.entry.command}").sorted()
+    == planned.actions.map(action => "{action.command}").sorted()
+}
