@@ -1,0 +1,157 @@
+// Turns a run into text for people.
+import unicode { format_table }
+import ./auction { Best, Command, Outcome }
+import ./messages { Replica }
+import ./quorum
+import ./sale { Sale }
+import ./simulation { Run, Setup, Trip }
+import ./world { Conditions }
+
+pub fn describe(setup: Setup, sale: Sale, run: Run) -> Text {
+  [
+    heading(setup),
+    "Winners\n" + winners(sale, run),
+    "Slow path\n" + slow_path(run),
+    "Time spent holding\n" + holding(run),
+    "Gateways\n" + gateways(setup, run),
+  ].join("\n")
+}
+
+fn heading(setup: Setup) -> Text {
+  Conditions { delay, jitter, clock_error, loss } = setup.conditions
+  "Seed {setup.seed}: {setup.replicas.with_noun("replica", "replicas")}, {setup.down} down. "
+    + "A quick commit needs {quorum.quick_quorum(setup.replicas)}, "
+    + "and a slow one {quorum.majority(setup.replicas)}.\n"
+    + "Delay {delay}, jitter {jitter}, clock error {clock_error}, loss {loss}%.\n"
+}
+
+// Each winner is the one that the ring was told of when the lot's closing entry committed.
+fn winners(sale: Sale, run: Run) -> Text {
+  var rows: List<List<Text>> = [["lot", "stock", "reserve", "price", "buyer", "missed the close"]]
+  var missed = List.filled(sale.catalog.size, 0)
+  for placement in run.log {
+    if placement.entry.command is :bid(bid) and placement.outcome is :after_close {
+      missed[bid.lot] += 1
+    }
+  }
+
+  for trip in run.trips {
+    placement = trip.receipt.commit.placement
+    (:close(lot), :closed(winner)) = (placement.entry.command, placement.outcome) else continue
+    listing = sale.catalog[lot]
+    (price, buyer) = if winner is some(best) {
+      (money(best.bid.dollars), describe_buyer(best, run))
+    } else {
+      ("-", "not sold")
+    }
+
+    rows.push(["{lot + 1}", listing.title, money(listing.reserve), price, buyer, "{missed[lot]}"])
+  }
+
+  format_table(rows, [:right, :left, :right, :right, :left, :right])
+}
+
+fn describe_buyer(best: Best, run: Run) -> Text {
+  "paddle {best.bid.paddle}, {gateway_name(run.log[best.position].entry.id.gateway)}"
+}
+
+fn slow_path(run: Run) -> Text {
+  var rows: List<List<Text>> = [["entry", "from", "request", "result", "took", "why"]]
+  for trip in run.trips {
+    setback = trip.receipt.setback() else continue
+    rows.push(trip_cells(trip) + [setback.description])
+  }
+
+  slow = rows.size - 1
+  summary = "{slow} of {run.trips.size} took the slow path.\n"
+  if slow == 0 { return summary }
+  format_table(rows, [:right, :left, :left, :left, :right]) + summary
+}
+
+fn trip_cells(trip: Trip) -> List<Text> {
+  placement = trip.receipt.commit.placement
+  [
+    "{placement.position + 1}",
+    gateway_name(placement.entry.id.gateway),
+    describe_command(placement.entry.command),
+    describe_outcome(placement.outcome),
+    milliseconds(trip.took),
+  ]
+}
+
+fn holding(run: Run) -> Text {
+  var rows: List<List<Text>> = [["replica", "released", "mean", "longest", "total"]]
+  for replica, holds in run.holds {
+    rows.push([
+      replica_name(replica),
+      "{holds.size}",
+      mean(holds),
+      longest(holds),
+      milliseconds(total(holds)),
+    ])
+  }
+
+  format_table(rows, [:left, :right, :right, :right, :right])
+}
+
+fn gateways(setup: Setup, run: Run) -> Text {
+  var rows: List<List<Text>> = [["gateway", "quick", "slow", "mean stamp ahead", "mean commit"]]
+  var by_gateway = List.filled(setup.barns + 1, List<read Trip>())
+  for trip in run.trips { by_gateway[trip.receipt.sent.id.gateway].push(trip) }
+  for gateway, trips in by_gateway {
+    rows.push([
+      gateway_name(gateway),
+      "{trips.count(trip => trip.receipt.commit.route == :quick)}",
+      "{trips.count(trip => trip.receipt.commit.route == :slow)}",
+      mean(trips.map(trip => trip.margin)),
+      mean(trips.map(trip => trip.took)),
+    ])
+  }
+
+  format_table(rows, [:left, :right, :right, :right, :right])
+}
+
+fn describe_command(command: Command) -> Text {
+  match command {
+    :bid(bid) => "paddle {bid.paddle} bids {money(bid.dollars)} on lot {bid.lot + 1}"
+    :close(lot) => "close lot {lot + 1}"
+  }
+}
+
+fn describe_outcome(outcome: Outcome) -> Text {
+  match outcome {
+    :leading => "leading"
+    :outbid => "outbid"
+    :below_reserve => "below reserve"
+    :after_close => "missed the close"
+    :unknown_lot => "no such lot"
+    :closed(some(_)) => "sold"
+    :closed(none) => "not sold"
+  }
+}
+
+fn gateway_name(gateway: Size) -> Text {
+  if gateway == world.ring { "ring" } else { "barn {gateway}" }
+}
+
+fn replica_name(replica: Replica) -> Text {
+  match replica {
+    :leader => "leader"
+    :follower(follower) => "follower {follower + 1}"
+  }
+}
+
+fn money(dollars: Int) -> Text { "${dollars.with_commas()}" }
+
+fn milliseconds(span: Duration) -> Text { "{(F64(span.micros()) / 1000.0).to_fixed(1)}ms" }
+
+fn total(spans: [Duration]) -> Duration { spans.sum(span => span.micros()) * 1us }
+
+fn mean(spans: [Duration]) -> Text {
+  if spans.is_empty() { "-" } else { milliseconds(total(spans) / spans.size) }
+}
+
+fn longest(spans: [Duration]) -> Text { spans.max().map(span => milliseconds(span)) else "-" }
+
+expect mean([1ms, 2ms, 6300us]) == "3.1ms" and mean([]) == "-"
+expect longest([1ms, 2s, 6ms]) == "2000.0ms" and longest([]) == "-"
