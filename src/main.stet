@@ -30,6 +30,7 @@ data RunOptions {
   delay: Span = 20ms,       // the least one-way delay between replicas
   jitter: Span = 3ms,       // the mean extra delay of a packet
   clock_error: Span = 2ms,  // the most that a clock is ahead or behind
+  log: Bool,                // also print the whole committed order
 }
 
 Options is cli.Cli { command as "COMMAND" }
@@ -50,7 +51,9 @@ fn output(options: Options) -> Text {
   match options.command {
     :run(chosen) => {
       setup = options.setup(chosen.delay, chosen.jitter, chosen.clock_error)
-      report.describe(setup, planned, simulation.run(setup, planned))
+      run = simulation.run(setup, planned)
+      summary = report.describe(setup, planned, run)
+      if chosen.log { summary + "\n" + report.committed_order(run) } else { summary }
     }
   }
 }

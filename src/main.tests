@@ -85,3 +85,52 @@ test "options that make no sense are refused" with scenarios {
       == CommandResult { exit_code: 2, stderr: "bids: {message} (see --help)\n" }
   })
 }
+
+// This reads nothing but the printed tables, and works out the winners again from SPEC.md's words.
+test "the printed winners are the highest valid bids in the printed order" with scenarios {
+  (seed, network) = (each(1..=4), each("--jitter 3ms", "--jitter 80ms --clock-error 1s --loss 20"))
+  with_tool(() => {
+    printed = run_command("run --log --lots 4 --bids 8 --seed {seed} {network}").stdout
+    (lots, order) = (table_rows(printed, "Winners"), table_rows(printed, "Committed order"))
+    expect lots.size == 4 and order.size == 36
+    for row in lots {
+      [lot, _, reserve, price, buyer, missed] = row else panic("a lot has six cells")
+      var least = dollars_in(reserve), winner: List<Text> = ["-", "not sold"]
+      var is_closed = false, too_late = 0
+      for entry in order {
+        if entry[2] == "close lot {lot}" { is_closed = true }
+        ["paddle", paddle, "bids", amount, "on", "lot", bid_lot] =
+          entry[2].words().list() else continue
+        if bid_lot != lot { continue }
+        if is_closed {
+          too_late += 1
+        } else if dollars_in(amount) >= least {
+          winner = [amount, "paddle {paddle}, {entry[1]}"]
+          least = dollars_in(amount) + 1
+        }
+      }
+
+      expect is_closed and [price, buyer] == winner and missed == "{too_late}"
+    }
+  })
+}
+
+// The cells of the table that has this title, without its header.
+fn table_rows(printed: Str, title: Str) -> List<List<Text>> {
+  var rows = List<List<Text>>()
+  for line in (printed.cut_text("{title}\n").1 else panic("no {title}")).lines()[1..] {
+    if line.is_empty() { break }
+    var cells = List<Text>()
+    for cell in line.split_text("  ") {
+      if not cell.is_blank() { cells.push(cell.trim()) }
+    }
+
+    rows.push(cells)
+  }
+
+  rows
+}
+
+fn dollars_in(cell: Str) -> Int {
+  cell[1..].replace(",", "").to_int() else panic("not a price")
+}

@@ -68,6 +68,15 @@ fn slow_path(run: Run) -> Text {
   format_table(rows, [:right, :left, :left, :left, :right]) + summary
 }
 
+pub fn committed_order(run: Run) -> Text {
+  var rows: List<List<Text>> = [["entry", "from", "request", "result", "took", "path"]]
+  for trip in run.trips {
+    rows.push(trip_cells(trip) + [trip.receipt.commit.route.name])
+  }
+
+  "Committed order\n" + format_table(rows, [:right, :left, :left, :left, :right])
+}
+
 fn trip_cells(trip: Trip) -> List<Text> {
   placement = trip.receipt.commit.placement
   [
