@@ -24,13 +24,21 @@ data Options {
 } where 2 * down < replicas, "--down must leave a majority of --replicas, or nothing can commit"
 
 type Command =
-  | run(RunOptions)  // print one sale's winners, slow-path bids and time spent holding
+  | run(RunOptions)      // print one sale's winners, slow-path bids and time spent holding
+  | sweep(SweepOptions)  // compare the same sale across delays and clock errors
 
 data RunOptions {
   delay: Span = 20ms,       // the least one-way delay between replicas
   jitter: Span = 3ms,       // the mean extra delay of a packet
   clock_error: Span = 2ms,  // the most that a clock is ahead or behind
   log: Bool,                // also print the whole committed order
+}
+
+// Each of these may be given several times, and every combination is run.
+data SweepOptions {
+  delay: List<Span> = [5ms, 20ms],  // a delay to try, in place of 5ms and 20ms
+  jitter: List<Span> = [0s, 3ms, 20ms],  // a jitter to try, in place of 0s, 3ms and 20ms
+  clock_error: List<Span> = [0s, 2ms, 20ms, 200ms],  // a clock error, in place of 0s to 200ms
 }
 
 Options is cli.Cli { command as "COMMAND" }
@@ -55,7 +63,22 @@ fn output(options: Options) -> Text {
       summary = report.describe(setup, planned, run)
       if chosen.log { summary + "\n" + report.committed_order(run) } else { summary }
     }
+    :sweep(chosen) => sweep(options, chosen, planned)
   }
+}
+
+fn sweep(options: Options, chosen: SweepOptions, planned: sale.Sale) -> Text {
+  var comparison = report.Comparison()
+  for delay in chosen.delay {
+    for jitter in chosen.jitter {
+      for clock_error in chosen.clock_error {
+        setup = options.setup(delay, jitter, clock_error)
+        comparison.add(setup.conditions, simulation.run(setup, planned))
+      }
+    }
+  }
+
+  comparison.describe()
 }
 
 fn main() -> u8 {

@@ -69,6 +69,23 @@ test "a lot with no bids, on one replica and a calm network" with scenarios {
   })
 }
 
+// The last row is the same run as the small sale above.
+test "a sweep runs every combination" with scenarios {
+  stdout = """
+    delay  jitter  clock error  quick  slow  restamped  missed the close  mean hold  mean commit
+     20ms      0s           0s     10     0          0                 0      0.0ms       32.0ms
+     20ms      0s          2ms     10     0          0                 0      0.8ms       33.4ms
+     20ms    20ms           0s      7     3          1                 1     35.5ms      136.9ms
+     20ms    20ms          2ms      4     6          0                 0     37.0ms      137.7ms
+
+    """
+  small_sale = "--lots 2 --bids 4 --barns 1 --seed 4"
+  networks = "--delay 20ms --jitter 0s --jitter 20ms --clock-error 0s --clock-error 2ms"
+  with_tool(() => {
+    expect run_command("sweep {small_sale} {networks}") == CommandResult { stdout }
+  })
+}
+
 test "options that make no sense are refused" with scenarios {
   (arguments, message) = each(
     (

@@ -120,6 +120,33 @@ fn gateways(setup: Setup, run: Run) -> Text {
   format_table(rows, [:left, :right, :right, :right, :right])
 }
 
+// A table with a row for each run of a sweep.
+pub type Comparison { rows: List<List<Text>> }
+
+pub fn Comparison.new() -> Comparison { Comparison { rows: [] } }
+
+pub fn Comparison.add(edit self, conditions: Conditions, run: Run) {
+  @rows.push([
+    "{conditions.delay}",
+    "{conditions.jitter}",
+    "{conditions.clock_error}",
+    "{run.trips.count(trip => trip.receipt.commit.route == :quick)}",
+    "{run.trips.count(trip => trip.receipt.commit.route == :slow)}",
+    "{run.trips.count(trip => trip.receipt.setback() == :restamped)}",
+    "{run.log.count(placement => placement.outcome is :after_close)}",
+    mean(run.holds.values().flat_map(holds => holds)),
+    mean(run.trips.map(trip => trip.took)),
+  ])
+}
+
+pub fn Comparison.describe(self) -> Text {
+  header: List<Text> = [
+    "delay", "jitter", "clock error", "quick", "slow", "restamped", "missed the close", "mean hold",
+    "mean commit",
+  ]
+  format_table([header] + @rows, List.filled(header.size, unicode.Align.right))
+}
+
 fn describe_command(command: Command) -> Text {
   match command {
     :bid(bid) => "paddle {bid.paddle} bids {money(bid.dollars)} on lot {bid.lot + 1}"

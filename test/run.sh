@@ -20,3 +20,8 @@ expect_line '^186 of 186 took the slow path'
 
 "$PROGRAM" run --delay 1h --jitter 1h --clock-error 1h > out
 expect_line '^leader +186 '
+
+# By default, a sweep has a header and 24 rows.
+"$PROGRAM" sweep > out
+[ "$(wc -l < out)" -eq 25 ]
+expect_line '^ *20ms +0s +0s +186 +0 '
