@@ -4,9 +4,10 @@
 import ./auction { Command, Dollars, is_highest }
 import ./estimator { Percentile }
 import ./follower { Follower }
-import ./gateway { Gateway }
+import ./gateway { Gateway, Receipt }
 import ./leader { Leader }
 import ./messages { Packet, Replica, is_true_of }
+import ./quorum { quick_quorum }
 
 pub type Ticket = Size  // Names a packet that's in flight.
 
@@ -28,7 +29,10 @@ pub type Cluster {
   claim every gateway in @gateways { gateway.follows(@leader.log) }
   claim every follower in @followers { follower.follows(@leader.log) }
   claim every _, packet in @in_flight { is_true_of(packet, @leader.log) }
-  // That log only grows, and no commit is taken back.
+  // Every gateway knows how many replicas there are, and the reserves never change.
+  claim every gateway in @gateways { gateway.follower_count == @followers.size }
+  claim every method { @leader.auction.reserves == old @leader.auction.reserves }
+  // The leader's log only grows, and no commit is taken back.
   claim every method { (old @leader.log).is_prefix_of(@leader.log) }
   claim every method {
     @gateways.size == old @gateways.size and every at in 0..@gateways.size {
@@ -42,6 +46,8 @@ pub fn Cluster.new(
   percentile: Percentile,
   reserves: [Dollars],
 ) -> Cluster {
+  claim result.followers.size == follower_count and result.leader.auction.reserves == reserves
+
   Cluster {
     leader: Leader(follower_count, reserves),
     followers: List.filled_by(follower_count, number => Follower(number)),
@@ -101,6 +107,19 @@ pub proof fn commits_agree(cluster: Cluster, one: Gateway, other: Gateway) {
       (a.commit.placement.position == b.commit.placement.position)
         == (a.commit.placement.entry.id == b.commit.placement.entry.id)
     }
+  }
+}
+
+// Every commit has the replies of a quorum of this cluster, with the leader's among them.
+pub proof fn commits_have_quorums(cluster: Cluster, gateway: Gateway, receipt: Receipt) {
+  require cluster.gateways.has(gateway) and gateway.receipts.has(receipt)
+
+  spec replies = receipt.commit.replies
+  spec replicas = cluster.followers.size + 1
+  claim replies.placement == receipt.commit.placement
+  claim match receipt.commit.route {
+    :quick => replies.agreeing(replies.released) >= quick_quorum(replicas)
+    :slow => 2 * replies.agreeing(replies.confirmed) > replicas
   }
 }
 

@@ -3,7 +3,6 @@
 import random
 import ./auction { Bid }
 import ./entry { Entry }
-import ./gateway { Receipt }
 
 table Shape | replicas: Size | quick: Size | slow: Size {
   three     | 3              | 3           | 2

@@ -28,13 +28,16 @@ pub fn Receipt.setback(self) -> Setback? {
 
 pub type Gateway {
   number: Size,
-  follower_count: Size,
+  pub readonly follower_count: Size,
   estimator: Estimator,
   last_deadline: Moment? = none,
   pub readonly request_count: Size = 0,
   pending: Map<RequestId, Pending> = Map(),
   pub readonly receipts: List<Receipt> = [],
 }
+  // Quorums are counted out of all of the replicas.
+  claim every _, request in @pending { request.tally.released.size == @follower_count }
+  claim every receipt in @receipts { receipt.commit.replies.released.size == @follower_count }
   // A commit is never taken back.
   claim every method { (old @receipts).is_prefix_of(@receipts) }
 
