@@ -21,3 +21,16 @@
 5. My bid is entered once, as I placed it, however late it is and however often it's sent.
 6. Delay, loss and clock error only make me wait: while the leader and a majority are up, my bid
    commits.
+
+## Other rules
+- A gateway's deadline is always ahead of its own clock, and never before its previous deadline.
+  Equal deadlines are ordered by gateway, with the ring first, and then by the order of sending.
+- A bid that misses its deadline keeps its stamp if nothing later has been released yet.
+- A closing entry is stamped by the ring like any bid, and may be late and restamped too.
+- A request that hasn't committed after about three round trips is sent again, with the same stamp.
+- The ring is half of `--delay` from the replicas, and the barns from one to two times it. Jitter is
+  exponential. Every 1 to 5 seconds, each clock jumps to a new error within `--clock-error`.
+- Holding time is true time from an entry's first arrival to its release. A follower's figures leave
+  out the entries that it got from the leader's repair instead.
+- Options are refused if the run could never end (no majority is up) or is far beyond practical:
+  more than 90% loss, a time over an hour, or a count over a million.
