@@ -47,10 +47,9 @@ are taken to be honest, and to keep their memory.
 - A commit is never taken back or moved. No two requests commit at the same place in the order, and
   no request at two places. A follower confirms only what the leader's log has.
 - A quick commit has the leader's reply, and the same history digest from a large quorum. A slow one
-  has it confirmed by a majority. Replies that are enough always make a commit. That matching
-  digests mean matching logs is only tested.
+  has it confirmed by a majority. That matching digests mean matching logs is only tested.
 - The winner that a gateway is told of is the highest bid at or above the reserve that's before the
-  closing entry in the leader's log, and the earliest of equals. No winner is named only if there's
+  closing entry in the leader's log, and the earliest of equals. A lot goes unsold only if there's
   no such bid.
 - A replica's hold releases entries in deadline order, and none before its deadline by that clock.
 
