@@ -132,6 +132,68 @@ test "the printed winners are the highest valid bids in the printed order" with 
   })
 }
 
+// No option has its default or another's value, so one that's dropped or swapped changes the run.
+test "every option reaches the simulator, in a run and in a sweep" with scenarios {
+  options = "--seed 9 --replicas 5 --down 1 --barns 2 --lots 3 --bids 7 --percentile 40 --loss 15"
+    + " --delay 11ms --jitter 6ms --clock-error 4ms"
+  conditions = Conditions { delay: 11ms, jitter: 6ms, clock_error: 4ms, loss: 15 }
+  setup = Setup { seed: 9, replicas: 5, down: 1, barns: 2, percentile: 40, conditions }
+  planned = sale.generate(9, 3, 7, 2)
+  run = simulation.run(setup, planned)
+  var comparison = report.Comparison()
+  comparison.add(conditions, run)
+  with_tool(() => {
+    expect run_command("run {options}")
+      == CommandResult { stdout: report.describe(setup, planned, run) }
+    expect run_command("sweep {options}") == CommandResult { stdout: comparison.describe() }
+  })
+}
+
+test "an option that's left out has the default that the help gives" with scenarios {
+  shared_options = "--seed 1 --replicas 3 --down 0 --barns 3 --lots 6 --bids 30 --percentile 95"
+  with_tool(() => {
+    expect run_command("run")
+      == run_command("run {shared_options} --loss 0 --delay 20ms --jitter 3ms --clock-error 2ms")
+  })
+}
+
+test "on a calm network, only --loss sends a bid down the slow path" with scenarios {
+  loss = each(0, 30)
+  with_tool(() => {
+    printed = run_command("run --lots 1 --jitter 0s --clock-error 0s --loss {loss}").stdout
+    expect printed.contains("loss {loss}%")
+    expect printed.contains("\n0 of 31 took the slow path") == (loss == 0)
+  })
+}
+
+test "a higher --percentile stamps bids further ahead" with scenarios {
+  with_tool(() => {
+    var previous = 0.0
+    for percentile in [1, 50, 95, 100] {
+      printed = run_command("run --lots 1 --barns 0 --percentile {percentile}").stdout
+      [[_, _, _, stamp_ahead, _]] = table_rows(printed, "Gateways") else panic("only the ring")
+      ms = stamp_ahead.trim_suffix("ms").to_float() else panic("not a time")
+      expect ms > previous
+      previous = ms
+    }
+  })
+}
+
+test "the log calls an entry slow just when the slow-path table lists it" with scenarios {
+  with_tool(() => {
+    printed = run_command("run --log --lots 2 --bids 4 --barns 1 --jitter 20ms --seed 4").stdout
+    order = table_rows(printed, "Committed order")
+    expect order.map(row => row[0]) == List.filled_by(10, at => "{at + 1}")
+    expect order.map(row => row[5]).join(" ")
+      == "slow quick quick quick slow quick slow slow slow slow"
+
+    // The tables differ in their last column, and the slow path's ends with a line of totals.
+    slow = table_rows(printed, "Slow path")
+    expect order.filter(row => row[5] == "slow").map(row => copy row[..5])
+      == slow[..slow.size - 1].map(row => copy row[..5])
+  })
+}
+
 // The cells of the table that has this title, without its header.
 fn table_rows(printed: Str, title: Str) -> List<List<Text>> {
   var rows = List<List<Text>>()

@@ -41,6 +41,24 @@ test "with jitter, an entry is held from its arrival until its deadline" {
   for at, trip in result.trips { expect 0s <= holds[at] <= trip.margin - 10ms }
 }
 
+test "a hold is timed from an entry's first arrival, however often it's sent again" {
+  // The ring's clock is a second fast as it stamps, so it retries at every tick while it waits.
+  var simulation = Simulation(three, one_lot([])), copies = 0
+  sent = simulation.cluster.step(:place(0, :close(0)), Moment.epoch() + 1s)
+  simulation.transmit(:gateway(0), sent)
+  while simulation.holds.any((_, holds) => holds.is_empty()) {
+    if simulation.agenda.peek()?.event is some(:arrive(ticket))
+        and simulation.cluster.in_flight[ticket] is :to_leader(:submit(_)) {
+      copies += 1
+    }
+
+    simulation.advance()
+  }
+
+  expect copies > 1
+  for _, holds in simulation.holds { expect holds == [1s + 1us - 10ms] }
+}
+
 test "five replicas stay quick with one down, and take the slow path with two" {
   (down, expected) = each((1, none), (2, some(gateway.Setback.too_few)))
   result = run(Setup { ..three, replicas: 5, down }, sale.generate(1, 1, 10, 2))
