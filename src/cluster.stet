@@ -2,11 +2,12 @@
 // the node's clock reads, but can't forge a packet. So the claims here hold for every pattern of
 // delay, loss, duplication and clock error.
 import ./auction { Command, Dollars, is_highest }
+import ./entry { is_in_order }
 import ./estimator { Percentile }
 import ./follower { Follower }
 import ./gateway { Gateway, Receipt }
 import ./leader { Leader }
-import ./messages { Packet, Replica, is_true_of }
+import ./messages { Packet, Replica, entries_of, is_true_of }
 import ./quorum { quick_quorum }
 
 pub type Ticket = Size  // Names a packet that's in flight.
@@ -96,6 +97,12 @@ pub fn Cluster.next_deadline(self, replica: Replica) -> Moment? {
     :leader => @leader.hold.next_deadline()
     :follower(follower) => @followers[follower].hold.next_deadline()
   }
+}
+
+// Every replica's whole log is in deadline order.
+pub proof fn logs_are_in_order(cluster: Cluster) {
+  claim is_in_order(entries_of(cluster.leader.log))
+  claim every follower in cluster.followers { is_in_order(follower.log()) }
 }
 
 // No two commits are given the same place, and no request is given two.

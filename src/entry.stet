@@ -12,6 +12,23 @@ pub type Rank = (Moment, Size, Size)
 
 pub fn Entry.rank(self) -> Rank { (@deadline, @id.gateway, @id.number) }
 
+// The order that NOTES.md gives: by deadline, then by gateway, and then by the order of sending.
+pub spec fn precedes(first: Entry, second: Entry) -> Bool {
+  if first.deadline != second.deadline { return first.deadline < second.deadline }
+  if first.id.gateway != second.id.gateway { return first.id.gateway < second.id.gateway }
+  first.id.number < second.id.number
+}
+
+pub proof fn ranks_give_that_order(first: Entry, second: Entry) {
+  claim (first.rank() < second.rank()) == precedes(first, second)
+}
+
+pub spec fn is_in_order(log: [Entry]) -> Bool {
+  every later in 0..log.size {
+    every earlier in 0..later { precedes(log[earlier], log[later]) }
+  }
+}
+
 // A digest of a replica's log: the XOR of its entries' hashes. Logs are in order of rank, so two
 // with the same entries are the same log, and a repair can take an entry out without hashing the
 // rest again. It guards against accidents, and not against a node that lies.

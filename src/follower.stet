@@ -1,6 +1,6 @@
 // A follower: a replica that orders entries by itself, and then has that order confirmed or
 // repaired by the leader. Its log is the confirmed entries, followed by the tentative ones.
-import ./entry { Entry, History, RequestId }
+import ./entry { Entry, History, RequestId, is_in_order, precedes }
 import ./hold { Hold }
 import ./messages { Packet, Placement, ToFollower, Vote, is_true_of, speaks_for_leader }
 
@@ -14,8 +14,16 @@ pub type Follower {
   confirmations: Map<RequestId, Vote> = Map(),
   early_repairs: Map<Size, Entry> = Map(),  // These wait for a gap before them to be filled.
 }
+  // What it has released is in deadline order, and comes after all that's confirmed.
+  claim is_in_order(@tentative.items())
+  claim every entry in @confirmed {
+    every later in @tentative.items() { precedes(entry, later) }
+  }
+  claim every entry in @log() { @hold.has_passed(entry) }
   // A repair never changes what has been confirmed.
   claim every method { (old @confirmed).is_prefix_of(@confirmed) }
+
+pub spec fn Follower.log(self) -> [Entry] { @confirmed + @tentative.items() }
 
 // Whether everything that this follower has from the leader is as it is in this log.
 pub spec fn Follower.follows(self, log: [Placement]) -> Bool {
@@ -35,6 +43,9 @@ pub fn Follower.receive(edit self, message: ToFollower, now: Moment) -> List<Pac
   claim every log: List<Placement> {
     if (old self).follows(log) and is_true_of(:to_follower(@number, message), log) { @follows(log) }
   }
+
+  // No message releases anything.
+  claim every entry in @tentative.items() { (old @tentative).items().has(entry) }
 
   match message {
     :submit(entry) => @submit(entry)
@@ -59,8 +70,20 @@ pub fn Follower.release(edit self, now: Moment) -> List<Packet> {
   claim every packet in result { not speaks_for_leader(packet) }
   claim @confirmed == old @confirmed and identical(@early_repairs, old @early_repairs)
 
+  // Only what was held is appended, none of it early, and nothing that's due is kept back.
+  claim (old self).log().is_prefix_of(@log())
+  claim every at in (old self).log().size..@log().size {
+    (old @hold).holds(@log()[at]) and @log()[at].deadline <= now
+  }
+
+  claim @hold.has_nothing_due(now)
+
   var packets = List<Packet>()
   while @hold.release(now) is some(entry) {
+    invariant every held: Entry {
+      if @hold.holds(held) { (old @hold).holds(held) }
+    }
+
     @tentative.push_back(entry)
     @history.toggle(entry)
     vote = Vote { follower: @number, id: entry.id, history: @history }
@@ -78,6 +101,8 @@ fn Follower.repair(edit self, position: Size, entry: Entry) -> List<Packet> {
     }
   }
 
+  claim every kept in @tentative.items() { (old @tentative).items().has(kept) }
+
   if position >= @confirmed.size { @early_repairs[position] = entry }
   var packets = List<Packet>()
   while @early_repairs.swap_remove(@confirmed.size) is some(next) {
@@ -91,6 +116,7 @@ fn Follower.repair(edit self, position: Size, entry: Entry) -> List<Packet> {
 // before this entry was late there, and will come back with a new deadline.
 fn Follower.confirm(edit self, entry: Entry) -> Vote {
   claim @confirmed == old @confirmed + [entry] and identical(@early_repairs, old @early_repairs)
+  claim every kept in @tentative.items() { (old @tentative).items().has(kept) }
 
   @hold.skip_to(entry.rank())
   while @tentative.first() is some(first) and first.rank() <= entry.rank() {

@@ -15,6 +15,15 @@ pub spec fn is_after(rank: Rank, passed: Rank?) -> Bool {
   if passed is some(last) { last < rank } else { true }
 }
 
+// Whether nothing that ranks at or before this entry can still be released.
+pub spec fn Hold.has_passed(self, entry: Entry) -> Bool { not is_after(entry.rank(), @passed) }
+
+pub spec fn Hold.holds(self, entry: Entry) -> Bool { @waiting.get(entry.rank()) == entry }
+
+pub spec fn Hold.has_nothing_due(self, now: Moment) -> Bool {
+  every item in @waiting.entries() { now < item.value.deadline }
+}
+
 pub fn Hold.new() -> Hold {
   claim result.passed is none and result.waiting.entries().size == 0
 
@@ -48,8 +57,11 @@ pub fn Hold.release(edit self, now: Moment) -> Entry? {
   }
 
   // Nothing that's due is kept.
-  claim if result is none {
-    identical(self, old self) and every item in @waiting.entries() { now < item.value.deadline }
+  claim if result is none { identical(self, old self) and @has_nothing_due(now) }
+
+  // What's released was held, and everything else still is.
+  claim every entry: Entry {
+    (old self).holds(entry) == (@holds(entry) or result == entry)
   }
 
   if try @next_deadline() > now { return none }

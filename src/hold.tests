@@ -1,3 +1,4 @@
+import ./entry { RequestId }
 import ./samples { at_ms, stamped }
 
 test "entries come out in deadline order, each at its deadline" {
@@ -17,6 +18,15 @@ test "the id breaks a tie, and a second copy is held only once" {
   expect hold.release(at_ms(10)) == stamped(0, 10)
   expect hold.release(at_ms(10)) == stamped(1, 10)
   expect hold.release(at_ms(10)) is none
+}
+
+test "equal deadlines go by gateway, with the ring first, and only then by number" {
+  from_ring = stamped(7, 10)
+  from_barn = Entry { ..stamped(0, 10), id: RequestId { gateway: 1, number: 0 } }
+  var hold = Hold()
+  expect hold.admit(from_barn) and hold.admit(from_ring)
+  expect hold.release(at_ms(10)) == from_ring
+  expect hold.release(at_ms(10)) == from_barn
 }
 
 test "an entry is late only if a later one has been released" {

@@ -1,9 +1,9 @@
 // The leader: the replica whose log decides the order. It restamps the entries that arrive late,
 // runs the auction, and tells the followers what it has put at each position.
 import ./auction { Auction, Dollars, is_highest }
-import ./entry { Entry, History, Rank, RequestId }
+import ./entry { Entry, History, Rank, RequestId, is_in_order }
 import ./hold { Hold }
-import ./messages { Packet, Placement, ToLeader, is_true_of }
+import ./messages { Packet, Placement, ToLeader, entries_of, is_true_of }
 
 type Status = held(Rank) | placed(position: Size)
 
@@ -20,6 +20,9 @@ pub type Leader {
     @log[at].position == at and @requests.get(@log[at].entry.id) is some(:placed(it)) and it == at
   }
   claim every item in @hold.waiting.entries() { @requests.get(item.value.id) == :held(item.key) }
+  // The log is in deadline order, and whatever is released next comes after all of it.
+  claim is_in_order(entries_of(@log))
+  claim every placement in @log { @hold.has_passed(placement.entry) }
   // The auction has seen the log and nothing else, and each closing entry names the right winner.
   claim @auction.order.size == @log.size
   claim every at in 0..@log.size { @auction.order[at] == @log[at].entry.command }
@@ -79,6 +82,7 @@ fn restamp_if_late(entry: Entry, passed: Rank?, now: Moment) -> Entry {
 pub fn Leader.release(edit self, now: Moment) -> List<Packet> {
   claim every packet in result { is_true_of(packet, @log) }
   claim every at in old @log.size..@log.size { @log[at].entry.deadline <= now }
+  claim @hold.has_nothing_due(now)
 
   var packets = List<Packet>()
   while @release_next(now) is some(placement) {
@@ -93,7 +97,7 @@ fn Leader.release_next(edit self, now: Moment) -> Placement? {
   claim if result is some(placement) {
     @log == old @log + [placement] and placement.entry.deadline <= now
   } else {
-    @log == old @log
+    @log == old @log and @hold.has_nothing_due(now)
   }
 
   entry = try @hold.release(now)

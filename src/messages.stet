@@ -34,6 +34,8 @@ pub fn Probe.answer(self, replica: Replica, now: Moment) -> Packet {
   :to_gateway(@gateway, :measured(replica, now - @sent))
 }
 
+pub spec fn entries_of(log: [Placement]) -> [Entry] { log.map(placement => placement.entry) }
+
 pub spec fn is_in(placement: Placement, log: [Placement]) -> Bool {
   placement.position < log.size and log[placement.position] == placement
 }
