@@ -34,12 +34,71 @@ pub spec fn is_in_order(log: [Entry]) -> Bool {
 // rest again. It guards against accidents, and not against a node that lies.
 pub type History { digest: [u8; 32] }
 
-pub fn History.empty() -> History { History { digest: [0; 32] } }
+// Whether this is the digest of this log.
+pub spec fn History.is_of(self, log: [Entry]) -> Bool {
+  opaque
+  every at in 0..32 { @digest[at] == digest_byte(log, at) }
+}
+
+spec fn digest_byte(log: [Entry], at: Int) -> u8 {
+  require 0 <= at < 32
+
+  last = log.last() else return 0
+  digest_byte(log[..log.size - 1], at) ^ hash(last)[at]
+}
+
+pub fn History.empty() -> History {
+  claim result.is_of([])
+
+  History { digest: [0; 32] }
+}
 
 // Adds an entry, or takes it out if it's already in.
 pub fn History.toggle(edit self, entry: Entry) {
-  hash = sha256.sha256(encode(entry))
-  for at in 0..32 { @digest[at] ^= hash[at] }
+  claim @is_toggled(old self, entry)
+
+  bytes = hash(entry)
+  for at in 0..32 { @digest[at] ^= bytes[at] }
+}
+
+pub spec fn History.is_toggled(self, before: History, entry: Entry) -> Bool {
+  opaque
+  every at in 0..32 { @digest[at] == (before.digest[at] ^ hash(entry)[at]) }
+}
+
+// Toggling an entry adds it at any place in a log, or takes it out from there.
+pub proof fn toggle_splices(
+  before: History,
+  after: History,
+  front: [Entry],
+  entry: Entry,
+  back: [Entry],
+) {
+  require after.is_toggled(before, entry)
+
+  claim if before.is_of(front + back) { after.is_of(front + [entry] + back) }
+  claim if before.is_of(front + [entry] + back) { after.is_of(front + back) }
+
+  prove every at in 0..32 {
+    digest_byte(front + [entry] + back, at) == (digest_byte(front + back, at) ^ hash(entry)[at])
+  } by {
+    splice_byte(front, entry, back, at)
+  }
+}
+
+proof fn splice_byte(front: [Entry], entry: Entry, back: [Entry], at: Int) {
+  require 0 <= at < 32
+
+  claim digest_byte(front + [entry] + back, at) == (digest_byte(front + back, at) ^ hash(entry)[at])
+
+  if back.size > 0 { splice_byte(front, entry, back[..back.size - 1], at) }
+}
+
+fn hash(entry: Entry) -> [u8; 32] { sha256.sha256(encode(entry)) }
+
+// No part of an entry is left out of its hash.
+pub proof fn encodings_differ(first: Entry, second: Entry) {
+  claim if encode(first) == encode(second) { first == second }
 }
 
 fn encode(entry: Entry) -> List<u8> {

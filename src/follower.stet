@@ -1,6 +1,6 @@
 // A follower: a replica that orders entries by itself, and then has that order confirmed or
 // repaired by the leader. Its log is the confirmed entries, followed by the tentative ones.
-import ./entry { Entry, History, RequestId, is_in_order, precedes }
+import ./entry { Entry, History, RequestId, is_in_order, precedes, toggle_splices }
 import ./hold { Hold }
 import ./messages { Packet, Placement, ToFollower, Vote, is_true_of, speaks_for_leader }
 
@@ -20,6 +20,8 @@ pub type Follower {
     every later in @tentative.items() { precedes(entry, later) }
   }
   claim every entry in @log() { @hold.has_passed(entry) }
+  // Its digests are those of its logs, whatever repairs have put in and taken out.
+  claim @history.is_of(@log()) and @confirmed_history.is_of(@confirmed)
   // A repair never changes what has been confirmed.
   claim every method { (old @confirmed).is_prefix_of(@confirmed) }
 
@@ -84,8 +86,10 @@ pub fn Follower.release(edit self, now: Moment) -> List<Packet> {
       if @hold.holds(held) { (old @hold).holds(held) }
     }
 
+    spec before = self
     @tentative.push_back(entry)
     @history.toggle(entry)
+    proof toggle_splices(before.history, @history, before.log(), entry, [])
     vote = Vote { follower: @number, id: entry.id, history: @history }
     packets.push(:to_gateway(entry.id.gateway, :released(vote)))
   }
@@ -120,13 +124,20 @@ fn Follower.confirm(edit self, entry: Entry) -> Vote {
 
   @hold.skip_to(entry.rank())
   while @tentative.first() is some(first) and first.rank() <= entry.rank() {
+    invariant @history.is_of(@confirmed + @tentative.items())
+
+    spec history = @history
     @history.toggle(first)
+    proof toggle_splices(history, @history, @confirmed, first, @tentative.items()[1..])
     @tentative.pop_front()
   }
 
+  spec history = @history
   @confirmed.push(entry)
   @history.toggle(entry)
   @confirmed_history.toggle(entry)
+  proof toggle_splices(history, @history, old @confirmed, entry, @tentative.items())
+  proof toggle_splices(old @confirmed_history, @confirmed_history, old @confirmed, entry, [])
   vote = Vote { follower: @number, id: entry.id, history: @confirmed_history }
   @confirmations[entry.id] = vote
   vote

@@ -1,7 +1,7 @@
 // The leader: the replica whose log decides the order. It restamps the entries that arrive late,
 // runs the auction, and tells the followers what it has put at each position.
 import ./auction { Auction, Dollars, is_highest }
-import ./entry { Entry, History, Rank, RequestId, is_in_order }
+import ./entry { Entry, History, Rank, RequestId, is_in_order, toggle_splices }
 import ./hold { Hold }
 import ./messages { Packet, Placement, ToLeader, entries_of, is_true_of }
 
@@ -23,6 +23,9 @@ pub type Leader {
   // The log is in deadline order, and whatever is released next comes after all of it.
   claim is_in_order(entries_of(@log))
   claim every placement in @log { @hold.has_passed(placement.entry) }
+  // Each digest is that of the log up to its entry.
+  claim @history.is_of(entries_of(@log))
+  claim every at in 0..@log.size { @log[at].history.is_of(entries_of(@log)[..=at]) }
   // The auction has seen the log and nothing else, and each closing entry names the right winner.
   claim @auction.order.size == @log.size
   claim every at in 0..@log.size { @auction.order[at] == @log[at].entry.command }
@@ -102,6 +105,7 @@ fn Leader.release_next(edit self, now: Moment) -> Placement? {
 
   entry = try @hold.release(now)
   @history.toggle(entry)
+  proof toggle_splices(old @history, @history, entries_of(@log), entry, [])
   outcome = @auction.apply(entry.command)
   placement = Placement { position: @log.size, entry, history: @history, outcome }
   @requests[entry.id] = :placed(placement.position)
