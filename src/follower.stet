@@ -5,7 +5,7 @@ import ./hold { Hold }
 import ./messages { Packet, Placement, ToFollower, Vote, is_true_of, speaks_for_leader }
 
 pub type Follower {
-  number: Size,
+  pub readonly number: Size,
   pub readonly hold: Hold,
   pub readonly confirmed: List<Entry> = [],
   pub readonly tentative: Deque<Entry> = Deque(),
@@ -13,6 +13,8 @@ pub type Follower {
   history: History = History.empty(),
   confirmations: Map<RequestId, Vote> = Map(),
   early_repairs: Map<Size, Entry> = Map(),  // These wait for a gap before them to be filled.
+  // Its log at each release.
+  pub readonly voted_for: ProofOnly<List<List<Entry>>> = proof_only([]),
 }
   // What it has released is in deadline order, and comes after all that's confirmed.
   claim is_in_order(@tentative.items())
@@ -22,10 +24,43 @@ pub type Follower {
   claim every entry in @log() { @hold.has_passed(entry) }
   // Its digests are those of its logs, whatever repairs have put in and taken out.
   claim @history.is_of(@log()) and @confirmed_history.is_of(@confirmed)
+  // It keeps each log that it has voted for, unless the leader's order turns out to differ.
+  claim every log in @voted_for { log.is_prefix_of(@log()) or conflict(log, @confirmed) }
+  claim if is_in_order(@confirmed) {
+    every log in @voted_for { is_in_order(log) }
+  }
+  claim every id, vote in @confirmations { vote.id == id and @has_confirmed(vote) }
+  claim every method {
+    @number == old @number and (old @voted_for).is_prefix_of(@voted_for)
+  }
   // A repair never changes what has been confirmed.
   claim every method { (old @confirmed).is_prefix_of(@confirmed) }
 
 pub spec fn Follower.log(self) -> [Entry] { @confirmed + @tentative.items() }
+
+// Whether two logs have different entries at some position.
+pub spec fn conflict(one: [Entry], other: [Entry]) -> Bool {
+  any at in 0..min(one.size, other.size) { one[at] != other[at] }
+}
+
+// Whether this is its own vote, for its log as that stood when it released the request.
+pub spec fn Follower.has_released(self, vote: Vote) -> Bool {
+  vote.follower == @number and any log in @voted_for { vote.describes(log) }
+}
+
+// Whether this is its own vote, for its confirmed entries up to the request.
+pub spec fn Follower.has_confirmed(self, vote: Vote) -> Bool {
+  vote.follower == @number and any at in 0..@confirmed.size { vote.describes(@confirmed[..=at]) }
+}
+
+// Whether any vote in a packet is true of this follower.
+pub spec fn Follower.stands_behind(self, packet: Packet) -> Bool {
+  match packet {
+    :to_gateway(_, :released(vote)) => @has_released(vote)
+    :to_gateway(_, :confirmed(vote)) => @has_confirmed(vote)
+    else => true
+  }
+}
 
 // Whether everything that this follower has from the leader is as it is in this log.
 pub spec fn Follower.follows(self, log: [Placement]) -> Bool {
@@ -35,18 +70,19 @@ pub spec fn Follower.follows(self, log: [Placement]) -> Bool {
 }
 
 pub fn Follower.new(number: Size) -> Follower {
-  claim result.follows([])
+  claim result.follows([]) and result.number == number and result.voted_for.size == 0
 
   Follower { number, hold: Hold() }
 }
 
 pub fn Follower.receive(edit self, message: ToFollower, now: Moment) -> List<Packet> {
-  claim every packet in result { not speaks_for_leader(packet) }
+  claim every packet in result { not speaks_for_leader(packet) and @stands_behind(packet) }
   claim every log: List<Placement> {
     if (old self).follows(log) and is_true_of(:to_follower(@number, message), log) { @follows(log) }
   }
 
   // No message releases anything.
+  claim @voted_for == old @voted_for
   claim every entry in @tentative.items() { (old @tentative).items().has(entry) }
 
   match message {
@@ -69,7 +105,7 @@ fn Follower.submit(edit self, entry: Entry) -> List<Packet> {
 
 // Appends the entries that are due to the log, and votes for each.
 pub fn Follower.release(edit self, now: Moment) -> List<Packet> {
-  claim every packet in result { not speaks_for_leader(packet) }
+  claim every packet in result { not speaks_for_leader(packet) and @stands_behind(packet) }
   claim @confirmed == old @confirmed and identical(@early_repairs, old @early_repairs)
 
   // Only what was held is appended, none of it early, and nothing that's due is kept back.
@@ -79,6 +115,9 @@ pub fn Follower.release(edit self, now: Moment) -> List<Packet> {
   }
 
   claim @hold.has_nothing_due(now)
+
+  // It votes only for logs that it really has.
+  claim every at in old @voted_for.size..@voted_for.size { @voted_for[at].is_prefix_of(@log()) }
 
   var packets = List<Packet>()
   while @hold.release(now) is some(entry) {
@@ -90,6 +129,7 @@ pub fn Follower.release(edit self, now: Moment) -> List<Packet> {
     @tentative.push_back(entry)
     @history.toggle(entry)
     proof toggle_splices(before.history, @history, before.log(), entry, [])
+    @voted_for = proof_only(@voted_for + [@log()])
     vote = Vote { follower: @number, id: entry.id, history: @history }
     packets.push(:to_gateway(entry.id.gateway, :released(vote)))
   }
@@ -98,7 +138,7 @@ pub fn Follower.release(edit self, now: Moment) -> List<Packet> {
 }
 
 fn Follower.repair(edit self, position: Size, entry: Entry) -> List<Packet> {
-  claim every packet in result { not speaks_for_leader(packet) }
+  claim every packet in result { not speaks_for_leader(packet) and @stands_behind(packet) }
   claim every log: List<Placement> {
     if (old self).follows(log) and position < log.size and entry == log[position].entry {
       @follows(log)
@@ -120,11 +160,17 @@ fn Follower.repair(edit self, position: Size, entry: Entry) -> List<Packet> {
 // before this entry was late there, and will come back with a new deadline.
 fn Follower.confirm(edit self, entry: Entry) -> Vote {
   claim @confirmed == old @confirmed + [entry] and identical(@early_repairs, old @early_repairs)
+  claim @has_confirmed(result)
   claim every kept in @tentative.items() { (old @tentative).items().has(kept) }
 
+  spec released = @tentative.items()
+  spec was_next = released.size > 0 and released[0] == entry
   @hold.skip_to(entry.rank())
   while @tentative.first() is some(first) and first.rank() <= entry.rank() {
     invariant @history.is_of(@confirmed + @tentative.items())
+    invariant if was_next {
+      @tentative.items() == released or @tentative.items() == released[1..]
+    }
 
     spec history = @history
     @history.toggle(first)
@@ -138,6 +184,15 @@ fn Follower.confirm(edit self, entry: Entry) -> Vote {
   @confirmed_history.toggle(entry)
   proof toggle_splices(history, @history, old @confirmed, entry, @tentative.items())
   proof toggle_splices(old @confirmed_history, @confirmed_history, old @confirmed, entry, [])
+
+  // If it had released this entry next, its log is as it was. Otherwise it was wrong from here on.
+  prove if was_next { @confirmed + @tentative.items() == (old self).log() }
+  prove every log in @voted_for {
+    if not was_next and log.is_prefix_of((old self).log()) and log.size > old @confirmed.size {
+      log[old @confirmed.size] != @confirmed[old @confirmed.size]
+    }
+  }
+
   vote = Vote { follower: @number, id: entry.id, history: @confirmed_history }
   @confirmations[entry.id] = vote
   vote

@@ -36,6 +36,11 @@ pub fn Probe.answer(self, replica: Replica, now: Moment) -> Packet {
 
 pub spec fn entries_of(log: [Placement]) -> [Entry] { log.map(placement => placement.entry) }
 
+// Whether a vote is the one for the last entry of this log.
+pub spec fn Vote.describes(self, log: [Entry]) -> Bool {
+  log.last() is some(last) and last.id == @id and @history.is_of(log)
+}
+
 pub spec fn is_in(placement: Placement, log: [Placement]) -> Bool {
   placement.position < log.size and log[placement.position] == placement
 }
