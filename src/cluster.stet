@@ -7,7 +7,7 @@ import ./estimator { Percentile }
 import ./follower { Follower }
 import ./gateway { Gateway, Receipt }
 import ./leader { Leader }
-import ./messages { Packet, Replica, entries_of, is_true_of }
+import ./messages { Packet, Replica, ToGateway, entries_of, is_true_of }
 import ./quorum { quick_quorum }
 
 pub type Ticket = Size  // Names a packet that's in flight.
@@ -30,6 +30,14 @@ pub type Cluster {
   claim every gateway in @gateways { gateway.follows(@leader.log) }
   claim every follower in @followers { follower.follows(@leader.log) }
   claim every _, packet in @in_flight { is_true_of(packet, @leader.log) }
+  // Every vote, in flight or counted, is true of the follower that it names.
+  claim every at, follower in @followers { follower.number == at }
+  claim every _, packet in @in_flight {
+    if packet is :to_gateway(_, message) { is_true_of_followers(message, @followers) }
+  }
+  claim every gateway in @gateways {
+    every message in gateway.heard { is_true_of_followers(message, @followers) }
+  }
   // Every gateway knows how many replicas there are, and the reserves never change.
   claim every gateway in @gateways { gateway.follower_count == @followers.size }
   claim every method { @leader.auction.reserves == old @leader.auction.reserves }
@@ -40,6 +48,14 @@ pub type Cluster {
       (old @gateways)[at].receipts.is_prefix_of(@gateways[at].receipts)
     }
   }
+
+spec fn is_true_of_followers(message: ToGateway, followers: [Follower]) -> Bool {
+  match message {
+    :released(vote) => followers.get(vote.follower) is some(voter) and voter.has_released(vote)
+    :confirmed(vote) => followers.get(vote.follower) is some(voter) and voter.has_confirmed(vote)
+    :measured(_, _) | :ordered(_) => true
+  }
+}
 
 pub fn Cluster.new(
   follower_count: Size,
@@ -79,6 +95,9 @@ pub fn Cluster.step(edit self, input: Input, now: Moment) -> List<Ticket> {
 
 fn Cluster.deliver(edit self, ticket: Ticket, now: Moment) -> List<Packet> {
   claim every packet in result { is_true_of(packet, @leader.log) }
+  claim every packet in result {
+    if packet is :to_gateway(_, message) { is_true_of_followers(message, @followers) }
+  }
 
   match @in_flight[ticket] {
     :to_leader(message) => @leader.receive(message, now)

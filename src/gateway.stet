@@ -3,7 +3,9 @@
 import ./auction { Command }
 import ./entry { Entry, RequestId }
 import ./estimator { Estimator, Percentile }
-import ./messages { Packet, Placement, Probe, ToGateway, is_in, is_true_of, speaks_for_leader }
+import ./messages {
+  Packet, Placement, Probe, ToGateway, is_in, is_true_of, is_vote, speaks_for_leader,
+}
 import ./quorum { Commit, Tally }
 
 // A request is sent again at each tick, once it has waited for this many.
@@ -34,10 +36,17 @@ pub type Gateway {
   pub readonly request_count: Size = 0,
   pending: Map<RequestId, Pending> = Map(),
   pub readonly receipts: List<Receipt> = [],
+  pub readonly heard: ProofOnly<List<ToGateway>> = proof_only([]),
 }
   // Quorums are counted out of all of the replicas.
   claim every _, request in @pending { request.tally.released.size == @follower_count }
   claim every receipt in @receipts { receipt.commit.replies.released.size == @follower_count }
+  // It counts only the replies that it has heard, each for the request and follower that it names.
+  claim every id, request in @pending {
+    request.sent.id == id and request.tally.comes_from(@heard, id)
+  }
+  claim every receipt in @receipts { receipt.commit.replies.comes_from(@heard, receipt.sent.id) }
+  claim every method except [receive] { @heard == old @heard }
   // A commit is never taken back.
   claim every method { (old @receipts).is_prefix_of(@receipts) }
 
@@ -50,13 +59,13 @@ pub spec fn Gateway.follows(self, log: [Placement]) -> Bool {
 }
 
 pub fn Gateway.new(number: Size, follower_count: Size, percentile: Percentile) -> Gateway {
-  claim result.follows([])
+  claim result.follows([]) and result.heard.size == 0
 
   Gateway { number, follower_count, estimator: Estimator(percentile) }
 }
 
 pub fn Gateway.submit(edit self, command: Command, now: Moment) -> List<Packet> {
-  claim every packet in result { not speaks_for_leader(packet) }
+  claim every packet in result { not speaks_for_leader(packet) and not is_vote(packet) }
 
   // Deadlines never go back, so that a closing entry isn't stamped ahead of the ring's last bid.
   var deadline = now + @estimator.margin()
@@ -74,18 +83,30 @@ pub fn Gateway.receive(edit self, message: ToGateway) {
     if (old self).follows(log) and is_true_of(:to_gateway(@number, message), log) { @follows(log) }
   }
 
+  claim @heard == old @heard + [message]
+
+  @heard = proof_only(@heard + [message])
+
+  // A request that isn't pending has committed already, and needs no more replies.
   match message {
     :measured(replica, delay) => @estimator.record(replica, delay)
-    :ordered(placement) =>
-      @count(placement.entry.id, (edit tally) => tally.add_placement(placement))
-    :released(vote) => @count(vote.id, (edit tally) => tally.add_released(vote))
-    :confirmed(vote) => @count(vote.id, (edit tally) => tally.add_confirmed(vote))
+    :ordered(placement) => if edit @pending.get(placement.entry.id) is some(request) {
+      request.tally.add_placement(placement)
+      @commit_if_ready(placement.entry.id)
+    }
+    :released(vote) => if edit @pending.get(vote.id) is some(request) {
+      request.tally.add_released(vote)
+      @commit_if_ready(vote.id)
+    }
+    :confirmed(vote) => if edit @pending.get(vote.id) is some(request) {
+      request.tally.add_confirmed(vote)
+      @commit_if_ready(vote.id)
+    }
   }
 }
 
-fn Gateway.count(edit self, id: RequestId, add_reply: fn(edit Tally)) {
-  edit request = @pending.get(id) else return  // It has committed already.
-  add_reply(edit request.tally)
+fn Gateway.commit_if_ready(edit self, id: RequestId) {
+  request = @pending[id]
   commit = request.tally.commit() else return
   @receipts.push(Receipt { sent: request.sent, commit })
   _ = @pending.swap_remove(id)
@@ -94,7 +115,7 @@ fn Gateway.count(edit self, id: RequestId, add_reply: fn(edit Tally)) {
 // Probes the replicas, and sends overdue requests again. Those keep their deadlines, so a replica
 // sees one entry for each request, and only the leader can give it another.
 pub fn Gateway.tick(edit self, now: Moment) -> List<Packet> {
-  claim every packet in result { not speaks_for_leader(packet) }
+  claim every packet in result { not speaks_for_leader(packet) and not is_vote(packet) }
 
   probe = Probe { gateway: @number, sent: now }
   var packets: List<Packet> = [:to_leader(:probe(probe))]
@@ -109,7 +130,7 @@ pub fn Gateway.tick(edit self, now: Moment) -> List<Packet> {
 }
 
 fn Gateway.to_every_replica(self, entry: Entry) -> List<Packet> {
-  claim every packet in result { not speaks_for_leader(packet) }
+  claim every packet in result { not speaks_for_leader(packet) and not is_vote(packet) }
 
   var packets: List<Packet> = [:to_leader(:submit(entry))]
   for follower in 0..@follower_count { packets.push(:to_follower(follower, :submit(entry))) }

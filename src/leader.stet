@@ -3,7 +3,7 @@
 import ./auction { Auction, Dollars, is_highest }
 import ./entry { Entry, History, Rank, RequestId, is_in_order, toggle_splices }
 import ./hold { Hold }
-import ./messages { Packet, Placement, ToLeader, entries_of, is_true_of }
+import ./messages { Packet, Placement, ToLeader, entries_of, is_true_of, is_vote }
 
 type Status = held(Rank) | placed(position: Size)
 
@@ -46,7 +46,7 @@ pub fn Leader.new(follower_count: Size, reserves: [Dollars]) -> Leader {
 
 pub fn Leader.receive(edit self, message: ToLeader, now: Moment) -> List<Packet> {
   claim @log == old @log
-  claim every packet in result { is_true_of(packet, @log) }
+  claim every packet in result { is_true_of(packet, @log) and not is_vote(packet) }
 
   match message {
     :submit(entry) => @submit(entry, now)
@@ -83,7 +83,7 @@ fn restamp_if_late(entry: Entry, passed: Rank?, now: Moment) -> Entry {
 
 // Appends the entries that are due to the log.
 pub fn Leader.release(edit self, now: Moment) -> List<Packet> {
-  claim every packet in result { is_true_of(packet, @log) }
+  claim every packet in result { is_true_of(packet, @log) and not is_vote(packet) }
   claim every at in old @log.size..@log.size { @log[at].entry.deadline <= now }
   claim @hold.has_nothing_due(now)
 

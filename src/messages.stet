@@ -50,6 +50,11 @@ pub spec fn speaks_for_leader(packet: Packet) -> Bool {
   packet is :to_gateway(_, :ordered(_)) | :to_follower(_, :repair(_, _))
 }
 
+// Only these packets say what's in a follower's log, and only that follower sends them.
+pub spec fn is_vote(packet: Packet) -> Bool {
+  packet is :to_gateway(_, :released(_) | :confirmed(_))
+}
+
 // Whether all that a packet says about the leader's log is true of this log.
 pub spec fn is_true_of(packet: Packet, log: [Placement]) -> Bool {
   match packet {

@@ -1,6 +1,6 @@
 // When the replicas' replies are enough to commit a request.
-import ./entry { History }
-import ./messages { Placement, Vote }
+import ./entry { History, RequestId }
+import ./messages { Placement, ToGateway, Vote }
 
 pub fn majority(replicas: Size) -> Int {
   claim 2 * result > replicas and 2 * (result - 1) <= replicas
@@ -44,6 +44,17 @@ pub fn Tally.new(follower_count: Size) -> Tally {
 pub fn Tally.add_placement(edit self, placement: Placement) { @placement = placement }
 pub fn Tally.add_released(edit self, vote: Vote) { @released[vote.follower] = vote.history }
 pub fn Tally.add_confirmed(edit self, vote: Vote) { @confirmed[vote.follower] = vote.history }
+
+// Whether every reply here is for this request, and each vote is among these messages.
+pub spec fn Tally.comes_from(self, heard: [ToGateway], id: RequestId) -> Bool {
+  (if @placement is some(placement) { placement.entry.id == id })
+    and (every follower, vote in @released {
+      if vote is some(history) { heard.has(:released(Vote { follower, id, history })) }
+    })
+    and every follower, vote in @confirmed {
+      if vote is some(history) { heard.has(:confirmed(Vote { follower, id, history })) }
+    }
+}
 
 // How many replicas have the leader's history, counting the leader. It's 0 until the leader
 // replies.
