@@ -2,12 +2,12 @@
 // the node's clock reads, but can't forge a packet. So the claims here hold for every pattern of
 // delay, loss, duplication and clock error.
 import ./auction { Command, Dollars, is_highest }
-import ./entry { is_in_order }
+import ./entry { Entry, History, entries_fix_the_log, have_same_entries, is_in_order }
 import ./estimator { Percentile }
 import ./follower { Follower }
 import ./gateway { Gateway, Receipt }
 import ./leader { Leader }
-import ./messages { Packet, Replica, ToGateway, entries_of, is_true_of }
+import ./messages { Packet, Placement, Replica, ToGateway, Vote, entries_of, is_in, is_true_of }
 import ./quorum { quick_quorum }
 
 pub type Ticket = Size  // Names a packet that's in flight.
@@ -147,6 +147,112 @@ pub proof fn commits_have_quorums(cluster: Cluster, gateway: Gateway, receipt: R
     :quick => replies.agreeing(replies.released) >= quick_quorum(replicas)
     :slow => 2 * replies.agreeing(replies.confirmed) > replicas
   }
+}
+
+// The leader's log, up to and including this placement.
+spec fn Cluster.order_through(self, placement: Placement) -> [Entry] {
+  entries_of(@leader.log).first_items(placement.position + 1)
+}
+
+// Whether a follower has voted for a log with other entries than the leader's, and yet the same
+// digest. That takes a collision between XORs of SHA-256 hashes, which no proof can rule out.
+spec fn Cluster.has_collision(self, placement: Placement) -> Bool {
+  any follower in @followers {
+    any log in follower.voted_for {
+      placement.history.is_of(log) and not have_same_entries(log, @order_through(placement))
+    }
+  }
+}
+
+// Every commit has a quorum that really holds the leader's log up to it. That's so in every state
+// of the cluster, so no later repair or clock error takes it from them.
+pub proof fn quorums_hold_the_log(cluster: Cluster, gateway: Gateway, receipt: Receipt) {
+  require cluster.gateways.has(gateway) and gateway.receipts.has(receipt)
+
+  spec placement = receipt.commit.placement
+  spec order = cluster.order_through(placement)
+  spec replicas = cluster.followers.size + 1
+  claim if receipt.commit.route == :quick and not cluster.has_collision(placement) {
+    1 + cluster.followers.count(it => order.is_prefix_of(it.log())) >= quick_quorum(replicas)
+  }
+
+  claim if receipt.commit.route == :slow {
+    2 * (1 + cluster.followers.count(it => order.is_prefix_of(it.confirmed))) > replicas
+  }
+
+  spec replies = receipt.commit.replies
+  commits_have_quorums(cluster, gateway, receipt)
+  if not cluster.has_collision(placement) {
+    prove every at, follower in cluster.followers {
+      if replies.released[at] == placement.history { order.is_prefix_of(follower.log()) }
+    } by {
+      released_means_held(cluster, follower, placement)
+    }
+
+    count_voters(
+      replies.released,
+      placement.history,
+      cluster.followers,
+      it => order.is_prefix_of(it.log()),
+    )
+  }
+
+  prove every at, follower in cluster.followers {
+    if replies.confirmed[at] == placement.history { order.is_prefix_of(follower.confirmed) }
+  } by {
+    confirmed_means_held(cluster, follower, placement)
+  }
+
+  count_voters(
+    replies.confirmed,
+    placement.history,
+    cluster.followers,
+    it => order.is_prefix_of(it.confirmed),
+  )
+}
+
+spec fn vote_for(placement: Placement, follower: Follower) -> Vote {
+  Vote { follower: follower.number, id: placement.entry.id, history: placement.history }
+}
+
+// A follower keeps a log that it voted for, since the leader's own order can't conflict with it.
+proof fn released_means_held(cluster: Cluster, follower: Follower, placement: Placement) {
+  require cluster.followers.has(follower), is_in(placement, cluster.leader.log)
+  require follower.has_released(vote_for(placement, follower)), not cluster.has_collision(placement)
+
+  spec order = cluster.order_through(placement)
+  claim order.is_prefix_of(follower.log())
+
+  prove is_in_order(follower.confirmed)
+  prove every log in follower.voted_for {
+    if placement.history.is_of(log) { log == order }
+  } by {
+    entries_fix_the_log(log, order)
+  }
+}
+
+// This doesn't rest on the digest, since a request has only one place in the leader's log.
+proof fn confirmed_means_held(cluster: Cluster, follower: Follower, placement: Placement) {
+  require cluster.followers.has(follower), is_in(placement, cluster.leader.log)
+  require follower.has_confirmed(vote_for(placement, follower))
+
+  claim cluster.order_through(placement).is_prefix_of(follower.confirmed)
+}
+
+proof fn count_voters(
+  votes: [History?],
+  history: History,
+  followers: [Follower],
+  holds: fn(Follower) -> Bool,
+) {
+  require votes.size == followers.size
+  require every at, vote in votes {
+    if vote == history { holds(followers[at]) }
+  }
+
+  claim votes.count_of(some(history)) <= followers.count(holds)
+
+  if votes.size > 0 { count_voters(votes[1..], history, followers[1..], holds) }
 }
 
 // The winner that a gateway is told of is the highest valid bid that's before the closing entry

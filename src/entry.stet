@@ -29,6 +29,19 @@ pub spec fn is_in_order(log: [Entry]) -> Bool {
   }
 }
 
+pub spec fn have_same_entries(one: [Entry], other: [Entry]) -> Bool {
+  (every entry in one { other.has(entry) }) and every entry in other { one.has(entry) }
+}
+
+// This is why a digest can ignore order.
+pub proof fn entries_fix_the_log(one: [Entry], other: [Entry]) {
+  require is_in_order(one), is_in_order(other), have_same_entries(one, other)
+
+  claim one == other
+
+  same_members_sorted(one, other, (first, second) => precedes(first, second))
+}
+
 // A digest of a replica's log: the XOR of its entries' hashes. Logs are in order of rank, so two
 // with the same entries are the same log, and a repair can take an entry out without hashing the
 // rest again. It guards against accidents, and not against a node that lies.
