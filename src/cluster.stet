@@ -164,51 +164,69 @@ spec fn Cluster.has_collision(self, placement: Placement) -> Bool {
   }
 }
 
-// Every commit has a quorum that really holds the leader's log up to it. That's so in every state
-// of the cluster, so no later repair or clock error takes it from them.
-pub proof fn quorums_hold_the_log(cluster: Cluster, gateway: Gateway, receipt: Receipt) {
+// A quick commit has a large quorum that really holds the leader's log up to it. That's so in every
+// state of the cluster, so no later repair or clock error takes it from them.
+pub proof fn quick_quorums_hold_the_log(cluster: Cluster, gateway: Gateway, receipt: Receipt) {
   require cluster.gateways.has(gateway) and gateway.receipts.has(receipt)
+  require receipt.commit.route == :quick and not cluster.has_collision(receipt.commit.placement)
 
   spec placement = receipt.commit.placement
   spec order = cluster.order_through(placement)
-  spec replicas = cluster.followers.size + 1
-  claim if receipt.commit.route == :quick and not cluster.has_collision(placement) {
-    1 + cluster.followers.count(it => order.is_prefix_of(it.log())) >= quick_quorum(replicas)
-  }
+  claim 1 + cluster.followers.count(it => order.is_prefix_of(it.log()))
+    >= quick_quorum(cluster.followers.size + 1)
 
-  claim if receipt.commit.route == :slow {
-    2 * (1 + cluster.followers.count(it => order.is_prefix_of(it.confirmed))) > replicas
-  }
-
-  spec replies = receipt.commit.replies
-  commits_have_quorums(cluster, gateway, receipt)
-  if not cluster.has_collision(placement) {
-    prove every at, follower in cluster.followers {
-      if replies.released[at] == placement.history { order.is_prefix_of(follower.log()) }
-    } by {
-      released_means_held(cluster, follower, placement)
-    }
-
-    count_voters(
-      replies.released,
-      placement.history,
-      cluster.followers,
-      it => order.is_prefix_of(it.log()),
-    )
-  }
-
+  spec votes = receipt.commit.replies.released
+  counted_votes_are_true(cluster, gateway, receipt)
   prove every at, follower in cluster.followers {
-    if replies.confirmed[at] == placement.history { order.is_prefix_of(follower.confirmed) }
+    if votes[at] == placement.history { order.is_prefix_of(follower.log()) }
+  } by {
+    released_means_held(cluster, follower, placement)
+  }
+
+  count_voters(votes, placement.history, cluster.followers, it => order.is_prefix_of(it.log()))
+}
+
+// A slow commit has a majority that has confirmed the leader's log up to it.
+pub proof fn slow_quorums_hold_the_log(cluster: Cluster, gateway: Gateway, receipt: Receipt) {
+  require cluster.gateways.has(gateway) and gateway.receipts.has(receipt)
+  require receipt.commit.route == :slow
+
+  spec placement = receipt.commit.placement
+  spec order = cluster.order_through(placement)
+  claim 2 * (1 + cluster.followers.count(it => order.is_prefix_of(it.confirmed)))
+    > cluster.followers.size + 1
+
+  spec votes = receipt.commit.replies.confirmed
+  counted_votes_are_true(cluster, gateway, receipt)
+  prove every at, follower in cluster.followers {
+    if votes[at] == placement.history { order.is_prefix_of(follower.confirmed) }
   } by {
     confirmed_means_held(cluster, follower, placement)
   }
 
-  count_voters(
-    replies.confirmed,
-    placement.history,
-    cluster.followers,
-    it => order.is_prefix_of(it.confirmed),
-  )
+  count_voters(votes, placement.history, cluster.followers, it => order.is_prefix_of(it.confirmed))
+}
+
+proof fn counted_votes_are_true(cluster: Cluster, gateway: Gateway, receipt: Receipt) {
+  require cluster.gateways.has(gateway) and gateway.receipts.has(receipt)
+
+  spec placement = receipt.commit.placement
+  spec replies = receipt.commit.replies
+  claim is_in(placement, cluster.leader.log) and replies.released.size == cluster.followers.size
+  claim every at, follower in cluster.followers {
+    if replies.released[at] == placement.history {
+      follower.has_released(vote_for(placement, follower))
+    }
+  }
+
+  claim every at, follower in cluster.followers {
+    if replies.confirmed[at] == placement.history {
+      follower.has_confirmed(vote_for(placement, follower))
+    }
+  }
+
+  prove replies.comes_from(gateway.heard, placement.entry.id)
+  prove every message in gateway.heard { is_true_of_followers(message, cluster.followers) }
 }
 
 spec fn vote_for(placement: Placement, follower: Follower) -> Vote {

@@ -1,10 +1,10 @@
 // A gateway, at the ring or in a barn. It stamps each request with a deadline, sends it to every
 // replica, and counts their replies until it commits.
 import ./auction { Command }
-import ./entry { Entry, RequestId }
+import ./entry { Entry, RequestId, is_in_order }
 import ./estimator { Estimator, Percentile }
 import ./messages {
-  Packet, Placement, Probe, ToGateway, is_in, is_true_of, is_vote, speaks_for_leader,
+  Packet, Placement, Probe, ToGateway, is_in, is_true_of, is_vote, request_in, speaks_for_leader,
 }
 import ./quorum { Commit, Tally }
 
@@ -29,18 +29,32 @@ pub fn Receipt.setback(self) -> Setback? {
 }
 
 pub type Gateway {
-  number: Size,
+  pub readonly number: Size,
   pub readonly follower_count: Size,
   estimator: Estimator,
   last_deadline: Moment? = none,
   pub readonly request_count: Size = 0,
   pending: Map<RequestId, Pending> = Map(),
   pub readonly receipts: List<Receipt> = [],
+  pub readonly placed: ProofOnly<List<Entry>> = proof_only([]),  // Each request, as it was stamped.
   pub readonly heard: ProofOnly<List<ToGateway>> = proof_only([]),
 }
   // Quorums are counted out of all of the replicas.
   claim every _, request in @pending { request.tally.released.size == @follower_count }
   claim every receipt in @receipts { receipt.commit.replies.released.size == @follower_count }
+  // Requests are numbered as they're placed, and their deadlines never go back.
+  claim @placed.size == @request_count and @last_deadline == @placed.last()?.deadline
+  claim every number, entry in @placed { entry.id == RequestId { gateway: @number, number } }
+  claim is_in_order(@placed)
+  claim every method { @number == old @number }
+  claim every method except [submit] { @placed == old @placed }
+  // Each request is pending until it has a receipt, and it never gets a second.
+  claim every _, request in @pending { @has_placed(request.sent) }
+  claim every receipt in @receipts { @has_placed(receipt.sent) }
+  claim every entry in @placed {
+    @receipts.count(receipt => receipt.sent.id == entry.id)
+      == if @is_pending(entry.id) { 0 } else { 1 }
+  }
   // It counts only the replies that it has heard, each for the request and follower that it names.
   claim every id, request in @pending {
     request.sent.id == id and request.tally.comes_from(@heard, id)
@@ -49,6 +63,17 @@ pub type Gateway {
   claim every method except [receive] { @heard == old @heard }
   // A commit is never taken back.
   claim every method { (old @receipts).is_prefix_of(@receipts) }
+
+pub spec fn Gateway.has_placed(self, entry: Entry) -> Bool { @placed.get(entry.id.number) == entry }
+
+pub spec fn Gateway.is_pending(self, id: RequestId) -> Bool { @pending.has(id) }
+
+// Whether a packet speaks for no replica, and any request in it is one that was placed here.
+pub spec fn Gateway.may_send(self, packet: Packet) -> Bool {
+  not speaks_for_leader(packet)
+    and not is_vote(packet)
+    and if request_in(packet) is some(entry) { @has_placed(entry) }
+}
 
 // Whether everything that this gateway has from the leader is as it is in this log.
 pub spec fn Gateway.follows(self, log: [Placement]) -> Bool {
@@ -59,13 +84,21 @@ pub spec fn Gateway.follows(self, log: [Placement]) -> Bool {
 }
 
 pub fn Gateway.new(number: Size, follower_count: Size, percentile: Percentile) -> Gateway {
-  claim result.follows([]) and result.heard.size == 0
+  claim result.follows([]) and result.number == number
+  claim result.placed.size == 0 and result.heard.size == 0
 
   Gateway { number, follower_count, estimator: Estimator(percentile) }
 }
 
 pub fn Gateway.submit(edit self, command: Command, now: Moment) -> List<Packet> {
-  claim every packet in result { not speaks_for_leader(packet) and not is_vote(packet) }
+  claim every packet in result { @may_send(packet) }
+
+  // The command is stamped for the future, and sent to every replica.
+  claim @placed.last() is some(entry)
+    and @placed == old @placed + [entry]
+    and entry.command == command
+    and entry.deadline >= now + 1us
+    and is_broadcast(entry, result, @follower_count)
 
   // Deadlines never go back, so that a closing entry isn't stamped ahead of the ring's last bid.
   var deadline = now + @estimator.margin()
@@ -74,6 +107,7 @@ pub fn Gateway.submit(edit self, command: Command, now: Moment) -> List<Packet> 
 
   sent = Entry { id: RequestId { gateway: @number, number: @request_count }, deadline, command }
   @request_count += 1
+  @placed = proof_only(@placed + [sent])
   @pending[sent.id] = Pending { sent, tally: Tally(@follower_count) }
   @to_every_replica(sent)
 }
@@ -115,7 +149,7 @@ fn Gateway.commit_if_ready(edit self, id: RequestId) {
 // Probes the replicas, and sends overdue requests again. Those keep their deadlines, so a replica
 // sees one entry for each request, and only the leader can give it another.
 pub fn Gateway.tick(edit self, now: Moment) -> List<Packet> {
-  claim every packet in result { not speaks_for_leader(packet) and not is_vote(packet) }
+  claim every packet in result { @may_send(packet) }
 
   probe = Probe { gateway: @number, sent: now }
   var packets: List<Packet> = [:to_leader(:probe(probe))]
@@ -130,9 +164,18 @@ pub fn Gateway.tick(edit self, now: Moment) -> List<Packet> {
 }
 
 fn Gateway.to_every_replica(self, entry: Entry) -> List<Packet> {
-  claim every packet in result { not speaks_for_leader(packet) and not is_vote(packet) }
+  claim if @has_placed(entry) {
+    every packet in result { @may_send(packet) }
+  }
+
+  claim is_broadcast(entry, result, @follower_count)
 
   var packets: List<Packet> = [:to_leader(:submit(entry))]
   for follower in 0..@follower_count { packets.push(:to_follower(follower, :submit(entry))) }
   packets
+}
+
+spec fn is_broadcast(entry: Entry, packets: [Packet], follower_count: Size) -> Bool {
+  packets.has(:to_leader(:submit(entry)))
+    and every follower in 0..follower_count { packets.has(:to_follower(follower, :submit(entry))) }
 }

@@ -43,6 +43,8 @@ test "a slow commit says what set it back" (setback: Setback) {
 test "deadlines don't go back when the clock does" {
   var gateway = waiting()
   expect gateway.submit(stamped(1, 0).command, at_ms(50)) == to_all(stamped(1, 110))
+  expect gateway.submit(stamped(2, 0).command, at_ms(200)) == to_all(stamped(2, 210))
+  expect gateway.submit(stamped(3, 0).command, at_ms(150)) == to_all(stamped(3, 210))
 }
 
 test "a request is sent again with the same deadline, until it commits" {

@@ -55,6 +55,11 @@ pub spec fn is_vote(packet: Packet) -> Bool {
   packet is :to_gateway(_, :released(_) | :confirmed(_))
 }
 
+// The request that a packet carries from a gateway to a replica.
+pub spec fn request_in(packet: Packet) -> Entry? {
+  if packet is :to_leader(:submit(entry)) | :to_follower(_, :submit(entry)) { entry } else { none }
+}
+
 // Whether all that a packet says about the leader's log is true of this log.
 pub spec fn is_true_of(packet: Packet, log: [Placement]) -> Bool {
   match packet {
