@@ -7,7 +7,9 @@ import ./estimator { Percentile }
 import ./follower { Follower }
 import ./gateway { Gateway, Receipt }
 import ./leader { Leader }
-import ./messages { Packet, Placement, Replica, ToGateway, Vote, entries_of, is_in, is_true_of }
+import ./messages {
+  Packet, Placement, Replica, ToGateway, Vote, entries_of, is_in, is_true_of, request_in,
+}
 import ./quorum { quick_quorum }
 
 pub type Ticket = Size  // Names a packet that's in flight.
@@ -29,14 +31,17 @@ pub type Cluster {
   // Every commit, and every entry that a follower has confirmed, is as it is in the leader's log.
   claim every gateway in @gateways { gateway.follows(@leader.log) }
   claim every follower in @followers { follower.follows(@leader.log) }
-  claim every _, packet in @in_flight { is_true_of(packet, @leader.log) }
-  // Every vote, in flight or counted, is true of the follower that it names.
-  claim every at, follower in @followers { follower.number == at }
-  claim every _, packet in @in_flight {
-    if packet is :to_gateway(_, message) { is_true_of_followers(message, @followers) }
-  }
+  // So is every packet. Every vote, in flight or counted, is true of the follower that it names,
+  // and every request, in flight or at the leader, was placed at the gateway that it names.
+  claim every _, packet in @in_flight { @is_honest(packet) }
   claim every gateway in @gateways {
     every message in gateway.heard { is_true_of_followers(message, @followers) }
+  }
+  claim every sent in @leader.received { was_placed(sent, @gateways) }
+  claim every at, follower in @followers { follower.number == at }
+  claim every at, gateway in @gateways { gateway.number == at }
+  claim every method except [step, place] {
+    @gateways.map(it => it.placed) == (old @gateways).map(it => it.placed)
   }
   // Every gateway knows how many replicas there are, and the reserves never change.
   claim every gateway in @gateways { gateway.follower_count == @followers.size }
@@ -49,12 +54,22 @@ pub type Cluster {
     }
   }
 
+spec fn Cluster.is_honest(self, packet: Packet) -> Bool {
+  is_true_of(packet, @leader.log)
+    and (if packet is :to_gateway(_, message) { is_true_of_followers(message, @followers) })
+    and if request_in(packet) is some(sent) { was_placed(sent, @gateways) }
+}
+
 spec fn is_true_of_followers(message: ToGateway, followers: [Follower]) -> Bool {
   match message {
     :released(vote) => followers.get(vote.follower) is some(voter) and voter.has_released(vote)
     :confirmed(vote) => followers.get(vote.follower) is some(voter) and voter.has_confirmed(vote)
     :measured(_, _) | :ordered(_) => true
   }
+}
+
+spec fn was_placed(sent: Entry, gateways: [Gateway]) -> Bool {
+  gateways.get(sent.id.gateway) is some(gateway) and gateway.has_placed(sent)
 }
 
 pub fn Cluster.new(
@@ -64,6 +79,7 @@ pub fn Cluster.new(
   reserves: [Dollars],
 ) -> Cluster {
   claim result.followers.size == follower_count and result.leader.auction.reserves == reserves
+  claim every gateway in result.gateways { gateway.placed.size == 0 }
 
   Cluster {
     leader: Leader(follower_count, reserves),
@@ -74,30 +90,36 @@ pub fn Cluster.new(
 
 // Has one node act, while its own clock reads `now`. Returns the packets that it sent.
 pub fn Cluster.step(edit self, input: Input, now: Moment) -> List<Ticket> {
+  // A request is placed only when the driver says, and with the command that it gives.
+  claim every at, gateway in @gateways {
+    if input is :place(chosen, command) and chosen == at {
+      gateway.placed.last() is some(sent)
+        and sent.command == command
+        and gateway.placed == (old @gateways)[at].placed + [sent]
+    } else {
+      gateway.placed == (old @gateways)[at].placed
+    }
+  }
+
   packets = match input {
-    :place(gateway, command) => @gateways[gateway].submit(command, now)
+    :place(gateway, command) => @place(gateway, command, now)
     :deliver(ticket) => @deliver(ticket, now)
-    :release(:leader) => @leader.release(now)
-    :release(:follower(follower)) => @followers[follower].release(now)
-    :tick_gateway(gateway) => @gateways[gateway].tick(now)
+    :release(replica) => @release(replica, now)
+    :tick_gateway(gateway) => @tick_gateway(gateway, now)
     :tick_leader => @leader.tick()
   }
 
-  var tickets = List<Ticket>()
-  for packet in packets {
-    @in_flight[@next_ticket] = packet
-    tickets.push(@next_ticket)
-    @next_ticket += 1
-  }
+  @send(packets)
+}
 
-  tickets
+fn Cluster.place(edit self, gateway: Size, command: Command, now: Moment) -> List<Packet> {
+  claim every packet in result { @is_honest(packet) }
+
+  @gateways[gateway].submit(command, now)
 }
 
 fn Cluster.deliver(edit self, ticket: Ticket, now: Moment) -> List<Packet> {
-  claim every packet in result { is_true_of(packet, @leader.log) }
-  claim every packet in result {
-    if packet is :to_gateway(_, message) { is_true_of_followers(message, @followers) }
-  }
+  claim every packet in result { @is_honest(packet) }
 
   match @in_flight[ticket] {
     :to_leader(message) => @leader.receive(message, now)
@@ -107,6 +129,34 @@ fn Cluster.deliver(edit self, ticket: Ticket, now: Moment) -> List<Packet> {
       []
     }
   }
+}
+
+fn Cluster.release(edit self, replica: Replica, now: Moment) -> List<Packet> {
+  claim every packet in result { @is_honest(packet) }
+
+  match replica {
+    :leader => @leader.release(now)
+    :follower(follower) => @followers[follower].release(now)
+  }
+}
+
+fn Cluster.tick_gateway(edit self, gateway: Size, now: Moment) -> List<Packet> {
+  claim every packet in result { @is_honest(packet) }
+
+  @gateways[gateway].tick(now)
+}
+
+fn Cluster.send(edit self, packets: [Packet]) -> List<Ticket> {
+  proved require every packet in packets { @is_honest(packet) }
+
+  var tickets = List<Ticket>()
+  for packet in packets {
+    @in_flight[@next_ticket] = packet
+    tickets.push(@next_ticket)
+    @next_ticket += 1
+  }
+
+  tickets
 }
 
 pub fn Cluster.discard(edit self, ticket: Ticket) { _ = @in_flight.swap_remove(ticket) }
@@ -134,6 +184,27 @@ pub proof fn commits_agree(cluster: Cluster, one: Gateway, other: Gateway) {
         == (a.commit.placement.entry.id == b.commit.placement.entry.id)
     }
   }
+}
+
+// Each entry in the leader's log is a request as it was placed, and none is there twice.
+pub proof fn entries_are_as_placed(cluster: Cluster) {
+  spec log = entries_of(cluster.leader.log)
+  claim every entry in log {
+    cluster.gateways.get(entry.id.gateway) is some(gateway)
+      and gateway.placed.get(entry.id.number) is some(sent)
+      and entry.carries(sent)
+  }
+
+  claim every later in 0..log.size {
+    every earlier in 0..later { log[earlier].id != log[later].id }
+  }
+}
+
+// A receipt is for a request that its gateway placed, and what committed is that request.
+pub proof fn receipts_are_as_placed(cluster: Cluster, gateway: Gateway, receipt: Receipt) {
+  require cluster.gateways.has(gateway) and gateway.receipts.has(receipt)
+
+  claim gateway.placed.has(receipt.sent) and receipt.commit.placement.entry.carries(receipt.sent)
 }
 
 // Every commit has the replies of a quorum of this cluster, with the leader's among them.
@@ -286,4 +357,7 @@ pub proof fn winners_are_right(cluster: Cluster, gateway: Gateway) {
         and is_highest(winner, order[..receipt.commit.placement.position], lot, reserves[lot])
     }
   }
+
+  prove order == cluster.leader.auction.order
+  prove every receipt in gateway.receipts { is_in(receipt.commit.placement, cluster.leader.log) }
 }

@@ -7,6 +7,11 @@ pub data RequestId { gateway: Size, number: Size }
 
 pub data Entry { id: RequestId, deadline: Moment, command: Command }
 
+// Whether this is the request that was sent. Only its deadline may differ, and only by being later.
+pub spec fn Entry.carries(self, sent: Entry) -> Bool {
+  @id == sent.id and @command == sent.command and @deadline >= sent.deadline
+}
+
 // Entries are ordered by deadline. The id breaks ties in the same way at every replica.
 pub type Rank = (Moment, Size, Size)
 

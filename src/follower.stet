@@ -2,7 +2,7 @@
 // repaired by the leader. Its log is the confirmed entries, followed by the tentative ones.
 import ./entry { Entry, History, RequestId, is_in_order, precedes, toggle_splices }
 import ./hold { Hold }
-import ./messages { Packet, Placement, ToFollower, Vote, is_true_of, speaks_for_leader }
+import ./messages { Packet, Placement, ToFollower, Vote, is_true_of, request_in, speaks_for_leader }
 
 pub type Follower {
   pub readonly number: Size,
@@ -53,12 +53,12 @@ pub spec fn Follower.has_confirmed(self, vote: Vote) -> Bool {
   vote.follower == @number and any at in 0..@confirmed.size { vote.describes(@confirmed[..=at]) }
 }
 
-// Whether any vote in a packet is true of this follower.
-pub spec fn Follower.stands_behind(self, packet: Packet) -> Bool {
+// Whether a packet speaks only for this follower, and any vote in it is true.
+pub spec fn Follower.may_send(self, packet: Packet) -> Bool {
   match packet {
     :to_gateway(_, :released(vote)) => @has_released(vote)
     :to_gateway(_, :confirmed(vote)) => @has_confirmed(vote)
-    else => true
+    else => not speaks_for_leader(packet) and request_in(packet) is none
   }
 }
 
@@ -76,7 +76,7 @@ pub fn Follower.new(number: Size) -> Follower {
 }
 
 pub fn Follower.receive(edit self, message: ToFollower, now: Moment) -> List<Packet> {
-  claim every packet in result { not speaks_for_leader(packet) and @stands_behind(packet) }
+  claim every packet in result { @may_send(packet) }
   claim every log: List<Placement> {
     if (old self).follows(log) and is_true_of(:to_follower(@number, message), log) { @follows(log) }
   }
@@ -105,7 +105,7 @@ fn Follower.submit(edit self, entry: Entry) -> List<Packet> {
 
 // Appends the entries that are due to the log, and votes for each.
 pub fn Follower.release(edit self, now: Moment) -> List<Packet> {
-  claim every packet in result { not speaks_for_leader(packet) and @stands_behind(packet) }
+  claim every packet in result { @may_send(packet) }
   claim @confirmed == old @confirmed and identical(@early_repairs, old @early_repairs)
 
   // Only what was held is appended, none of it early, and nothing that's due is kept back.
@@ -138,7 +138,7 @@ pub fn Follower.release(edit self, now: Moment) -> List<Packet> {
 }
 
 fn Follower.repair(edit self, position: Size, entry: Entry) -> List<Packet> {
-  claim every packet in result { not speaks_for_leader(packet) and @stands_behind(packet) }
+  claim every packet in result { @may_send(packet) }
   claim every log: List<Placement> {
     if (old self).follows(log) and position < log.size and entry == log[position].entry {
       @follows(log)

@@ -35,6 +35,9 @@ pub fn Hold.new() -> Hold {
 pub fn Hold.admit(edit self, entry: Entry) -> Bool {
   claim result == is_after(entry.rank(), @passed) and @passed == old @passed
   claim if result { @waiting.get(entry.rank()) == entry }
+  claim every other: Rank {
+    if not result or other != entry.rank() { @waiting.get(other) == (old @waiting).get(other) }
+  }
 
   if @passed is some(last) and entry.rank() <= last { return false }
   _ = @waiting.put(entry.rank(), entry)

@@ -3,7 +3,7 @@
 import ./auction { Auction, Dollars, is_highest }
 import ./entry { Entry, History, Rank, RequestId, is_in_order, toggle_splices }
 import ./hold { Hold }
-import ./messages { Packet, Placement, ToLeader, entries_of, is_true_of, is_vote }
+import ./messages { Packet, Placement, ToLeader, entries_of, is_true_of, is_vote, request_in }
 
 type Status = held(Rank) | placed(position: Size)
 
@@ -14,12 +14,24 @@ pub type Leader {
   pub readonly auction: Auction,
   history: History = History.empty(),
   requests: Map<RequestId, Status> = Map(),
+  pub readonly received: ProofOnly<List<Entry>> = proof_only([]),
 }
   // A request has one status, so it's never in the log twice.
   claim every at in 0..@log.size {
     @log[at].position == at and @requests.get(@log[at].entry.id) is some(:placed(it)) and it == at
   }
   claim every item in @hold.waiting.entries() { @requests.get(item.value.id) == :held(item.key) }
+  // It holds and logs only the requests that it has received, and it loses none of them.
+  claim every item in @hold.waiting.entries() { @has_received(item.value) }
+  claim every placement in @log { @has_received(placement.entry) }
+  claim every sent in @received { @requests.has(sent.id) }
+  claim every id, status in @requests {
+    match status {
+      :held(rank) => @hold.waiting.get(rank) is some(entry) and entry.id == id
+      :placed(position) => position < @log.size and @log[position].entry.id == id
+    }
+  }
+  claim every method except [receive, submit] { @received == old @received }
   // The log is in deadline order, and whatever is released next comes after all of it.
   claim is_in_order(entries_of(@log))
   claim every placement in @log { @hold.has_passed(placement.entry) }
@@ -38,15 +50,25 @@ pub type Leader {
   // The log only grows, whatever the clock reads.
   claim every method { (old @log).is_prefix_of(@log) }
 
+pub spec fn Leader.has_received(self, entry: Entry) -> Bool {
+  any sent in @received { entry.carries(sent) }
+}
+
+// Whether a packet speaks only for the leader, and is true of its log.
+pub spec fn Leader.may_send(self, packet: Packet) -> Bool {
+  is_true_of(packet, @log) and not is_vote(packet) and request_in(packet) is none
+}
+
 pub fn Leader.new(follower_count: Size, reserves: [Dollars]) -> Leader {
-  claim result.log.is_empty() and result.auction.reserves == reserves
+  claim result.log.is_empty() and result.auction.reserves == reserves and result.received.size == 0
 
   Leader { follower_count, hold: Hold(), auction: Auction(reserves) }
 }
 
 pub fn Leader.receive(edit self, message: ToLeader, now: Moment) -> List<Packet> {
   claim @log == old @log
-  claim every packet in result { is_true_of(packet, @log) and not is_vote(packet) }
+  claim @received == if message is :submit(entry) { old @received + [entry] } else { old @received }
+  claim every packet in result { @may_send(packet) }
 
   match message {
     :submit(entry) => @submit(entry, now)
@@ -56,6 +78,7 @@ pub fn Leader.receive(edit self, message: ToLeader, now: Moment) -> List<Packet>
 }
 
 fn Leader.submit(edit self, entry: Entry, now: Moment) -> List<Packet> {
+  @received = proof_only(@received + [entry])
   match @requests.get(entry.id) {
     some(:placed(position)) => return [reply(@log[position])]  // The first reply may be lost.
     some(:held(_)) => return []
@@ -71,7 +94,7 @@ fn Leader.submit(edit self, entry: Entry, now: Moment) -> List<Packet> {
 // Gives a late entry the earliest deadline that's neither in the past nor behind the log. The log
 // is ahead of `now` if the clock has been set back.
 fn restamp_if_late(entry: Entry, passed: Rank?, now: Moment) -> Entry {
-  claim result.id == entry.id and result.command == entry.command
+  claim result.carries(entry)
   claim if hold.is_after(entry.rank(), passed) { result == entry }
 
   if passed is some(last) and entry.rank() <= last {
@@ -83,7 +106,7 @@ fn restamp_if_late(entry: Entry, passed: Rank?, now: Moment) -> Entry {
 
 // Appends the entries that are due to the log.
 pub fn Leader.release(edit self, now: Moment) -> List<Packet> {
-  claim every packet in result { is_true_of(packet, @log) and not is_vote(packet) }
+  claim every packet in result { @may_send(packet) }
   claim every at in old @log.size..@log.size { @log[at].entry.deadline <= now }
   claim @hold.has_nothing_due(now)
 
@@ -126,4 +149,12 @@ fn Leader.repair(self, follower: Size, position: Size) -> Packet {
 
 fn reply(placement: Placement) -> Packet {
   :to_gateway(placement.entry.id.gateway, :ordered(placement))
+}
+
+// A request that has reached the leader is in its log, or is held until its deadline.
+pub proof fn no_request_is_lost(leader: Leader, sent: Entry) {
+  require leader.received.has(sent)
+
+  claim (any placement in leader.log { placement.entry.id == sent.id })
+    or any item in leader.hold.waiting.entries() { item.value.id == sent.id }
 }
