@@ -33,6 +33,8 @@ pub type Follower {
   claim every method {
     @number == old @number and (old @voted_for).is_prefix_of(@voted_for)
   }
+  // What it holds stays held until its log has passed it.
+  claim every method { @hold.keeps(old @hold) }
   // A repair never changes what has been confirmed.
   claim every method { (old @confirmed).is_prefix_of(@confirmed) }
 
@@ -79,6 +81,11 @@ pub fn Follower.receive(edit self, message: ToFollower, now: Moment) -> List<Pac
   claim every packet in result { @may_send(packet) }
   claim every log: List<Placement> {
     if (old self).follows(log) and is_true_of(:to_follower(@number, message), log) { @follows(log) }
+  }
+
+  // A request that's in time is held, unless it has been confirmed already.
+  claim if message is :submit(entry) and not @hold.has_passed(entry) {
+    @hold.holds(entry) or @confirmed.any(it => it.id == entry.id)
   }
 
   // No message releases anything.

@@ -10,6 +10,7 @@ pub type Hold {
   claim every item in @waiting.entries() {
     item.key == item.value.rank() and is_after(item.key, @passed)
   }
+  claim every method { @keeps(old self) }
 
 pub spec fn is_after(rank: Rank, passed: Rank?) -> Bool {
   if passed is some(last) { last < rank } else { true }
@@ -19,6 +20,15 @@ pub spec fn is_after(rank: Rank, passed: Rank?) -> Bool {
 pub spec fn Hold.has_passed(self, entry: Entry) -> Bool { not is_after(entry.rank(), @passed) }
 
 pub spec fn Hold.holds(self, entry: Entry) -> Bool { @waiting.get(entry.rank()) == entry }
+
+// Whether it hasn't gone back since `before`, and has dropped only what it has passed.
+pub spec fn Hold.keeps(self, before: Hold) -> Bool {
+  every rank: Rank {
+    if is_after(rank, @passed) {
+      is_after(rank, before.passed) and (@waiting.has(rank) or not before.waiting.has(rank))
+    }
+  }
+}
 
 pub spec fn Hold.has_nothing_due(self, now: Moment) -> Bool {
   every item in @waiting.entries() { now < item.value.deadline }
