@@ -38,6 +38,14 @@ test "the margin is the slowest replica's percentile" {
   expect estimator.margin() == expected
 }
 
+test "the margin is the least delay that covers the percentile, however few there are" {
+  (count, percentile) = (each(1..=window), each(1..=100))
+  var estimator = Estimator(percentile)
+  for ms in 1..=count { estimator.record(:leader, ms * 1ms) }
+  covered = estimator.margin().ms()
+  expect 100 * (covered - 1) < percentile * count <= 100 * covered
+}
+
 test "an old delay is forgotten" {
   var estimator = Estimator(100)
   estimator.record(:leader, 1s)

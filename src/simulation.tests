@@ -75,6 +75,14 @@ test "heavy jitter makes the leader restamp some bids, always to later deadlines
   }
 }
 
+test "the seed changes the network and the clocks, and not only the sale" {
+  conditions = each(Conditions { ..calm, jitter: 3ms }, Conditions { ..calm, clock_error: 3ms })
+  planned = sale.generate(1, 1, 5, 2)
+  runs = [1, 1, 2].map(seed => run(Setup { ..three, seed, conditions }, planned))
+  margins = runs.map(result => result.trips.map(trip => trip.margin))
+  expect margins[0] == margins[1] and margins[0] != margins[2]
+}
+
 table Scale | span: Duration {
   zero      | 0s
   small     | 3ms
@@ -101,4 +109,30 @@ test "under any conditions, everything that's placed commits once, at its place 
   expect result.trips.map(trip => trip.receipt.commit.placement) == result.log
   expect result.log.map(placement => "{placement.entry.command}").sorted()
     == planned.actions.map(action => "{action.command}").sorted()
+}
+
+test "no replica sleeps past a deadline, even if its clock jumps, and all end up with one log" (
+  seed: Int,
+  clock_error: Scale,
+) {
+  conditions = Conditions { delay: 20ms, jitter: 10ms, clock_error: clock_error.span, loss: 30 }
+  setup = Setup { ..three, seed, conditions }
+  planned = sale.generate(seed, 2, 4, 2)
+  var simulation = Simulation(setup, planned)
+  while not simulation.has_settled(planned.actions.size) {
+    simulation.advance()
+    next = simulation.agenda.peek() else panic("a tick is always scheduled")
+    if next.at == simulation.now { continue }
+    for replica in setup.live_replicas() {
+      deadline = simulation.cluster.next_deadline(replica) else continue
+      expect deadline >= simulation.world.clock(:replica(replica), next.at)
+    }
+  }
+
+  order = simulation.cluster.leader.log.map(placement => placement.entry)
+  expect simulation.cluster.followers.all(follower => follower.confirmed == order)
+
+  // A packet is kept only while it's on its way.
+  expect simulation.cluster.in_flight.size
+    == simulation.agenda.unordered().count(it => it.event is :arrive(_))
 }
