@@ -96,6 +96,9 @@ test "options that make no sense are refused" with scenarios {
     ("run --clock-error 61m", "--clock-error: must be from 0s to 1h"),
     ("run --loss 100", "--loss must be 0 to 90"),
     ("run --percentile 0", "--percentile must be 1 to 100"),
+    ("run --loss 91", "--loss must be 0 to 90"),
+    ("run --bids 1000001", "--bids must be 0 to 1000000"),
+    ("run --lots 1000001", "--lots must be 1 to 1000000"),
   )
   with_tool(() => {
     expect run_command(arguments)
@@ -151,7 +154,11 @@ test "every option reaches the simulator, in a run and in a sweep" with scenario
 
 test "an option that's left out has the default that the help gives" with scenarios {
   shared_options = "--seed 1 --replicas 3 --down 0 --barns 3 --lots 6 --bids 30 --percentile 95"
+  networks = "--delay 5ms --delay 20ms --jitter 0s --jitter 3ms --jitter 20ms"
+  clock_errors = "--clock-error 0s --clock-error 2ms --clock-error 20ms --clock-error 200ms"
   with_tool(() => {
+    expect run_command("sweep --lots 1 --bids 2")
+      == run_command("sweep --lots 1 --bids 2 {networks} {clock_errors}")
     expect run_command("run")
       == run_command("run {shared_options} --loss 0 --delay 20ms --jitter 3ms --clock-error 2ms")
   })
@@ -191,6 +198,59 @@ test "the log calls an entry slow just when the slow-path table lists it" with s
     slow = table_rows(printed, "Slow path")
     expect order.filter(row => row[5] == "slow").map(row => copy row[..5])
       == slow[..slow.size - 1].map(row => copy row[..5])
+  })
+}
+
+test "the heading gives the cluster and the network that were asked for" with scenarios {
+  network = "--delay 11ms --jitter 6ms --clock-error 4ms --loss 15"
+  with_tool(() => {
+    printed = run_command("run --seed 9 --replicas 7 --down 2 --lots 1 --bids 1 {network}").stdout
+    expect printed.lines()[..2] == [
+      "Seed 9: 7 replicas, 2 down. A quick commit needs 6, and a slow one 4.",
+      "Delay 11ms, jitter 6ms, clock error 4ms, loss 15%.",
+    ]
+  })
+}
+
+// As with the winners, this works everything out again from the printed tables.
+test "each entry's printed result follows from those before it" with scenarios {
+  with_tool(() => {
+    printed = run_command("run --log --lots 20 --bids 6 --jitter 20ms").stdout
+    var least = table_rows(printed, "Winners").map(row => dollars_in(row[2]))
+    var sold = Set<Int>(), closed = Set<Int>(), seen = Set<Text>()
+    reserves = least
+    for row in table_rows(printed, "Committed order") {
+      words = row[2].words().list()
+      lot = (words.last()?.to_int() else panic("a request ends with its lot")) - 1
+      expected = if words[0] == "close" {
+        closed.add(lot)
+        if sold.has(lot) { "sold" } else { "not sold" }
+      } else if closed.has(lot) {
+        "missed the close"
+      } else if dollars_in(words[3]) >= least[lot] {
+        least[lot] = dollars_in(words[3]) + 1
+        sold.add(lot)
+        "leading"
+      } else if dollars_in(words[3]) < reserves[lot] {
+        "below reserve"
+      } else {
+        "outbid"
+      }
+
+      expect row[3] == expected
+      seen.add(expected)
+    }
+
+    expect seen.size == 6
+  })
+}
+
+test "a run gives the reason \"late, restamped\" as often as a sweep counts it" with scenarios {
+  options = "--lots 2 --percentile 50 --delay 20ms --jitter 30ms --clock-error 2ms"
+  with_tool(() => {
+    restamped = run_command("run {options}").stdout.count("late, restamped")
+    row = run_command("sweep {options}").stdout.lines()[1].words().list()
+    expect restamped > 0 and row[5] == "{restamped}"
   })
 }
 

@@ -25,3 +25,11 @@ expect_line '^leader +186 '
 "$PROGRAM" sweep > out
 [ "$(wc -l < out)" -eq 25 ]
 expect_line '^ *20ms +0s +0s +186 +0 '
+
+# Output that can't be written exits with 3.
+if [ -c /dev/full ]; then
+  status=0
+  "$PROGRAM" run > /dev/full 2> out || status=$?
+  [ "$status" -eq 3 ]
+  expect_line '^bids: output was lost'
+fi
