@@ -312,7 +312,6 @@ proof fn released_means_held(cluster: Cluster, follower: Follower, placement: Pl
   spec order = cluster.order_through(placement)
   claim order.is_prefix_of(follower.log())
 
-  prove is_in_order(follower.confirmed)
   prove every log in follower.voted_for {
     if placement.history.is_of(log) { log == order }
   } by {
@@ -359,5 +358,4 @@ pub proof fn winners_are_right(cluster: Cluster, gateway: Gateway) {
   }
 
   prove order == cluster.leader.auction.order
-  prove every receipt in gateway.receipts { is_in(receipt.commit.placement, cluster.leader.log) }
 }

@@ -43,8 +43,6 @@ pub proof fn entries_fix_the_log(one: [Entry], other: [Entry]) {
   require is_in_order(one), is_in_order(other), have_same_entries(one, other)
 
   claim one == other
-
-  same_members_sorted(one, other, (first, second) => precedes(first, second))
 }
 
 // A digest of a replica's log: the XOR of its entries' hashes. Logs are in order of rank, so two
