@@ -101,6 +101,11 @@ pub fn Cluster.step(edit self, input: Input, now: Moment) -> List<Ticket> {
     }
   }
 
+  // Whatever the input, no replica releases an entry before this clock reading reaches its
+  // deadline.
+  claim every at in old @leader.log.size..@leader.log.size { @leader.log[at].entry.deadline <= now }
+  claim every at, follower in @followers { follower.released_by(now, (old @followers)[at]) }
+
   packets = match input {
     :place(gateway, command) => @place(gateway, command, now)
     :deliver(ticket) => @deliver(ticket, now)

@@ -40,6 +40,11 @@ pub type Follower {
 
 pub spec fn Follower.log(self) -> [Entry] { @confirmed + @tentative.items() }
 
+// Whether all that it has released since `before` was due by `now`.
+pub spec fn Follower.released_by(self, now: Moment, before: Follower) -> Bool {
+  every entry in @tentative.items() { entry.deadline <= now or before.tentative.items().has(entry) }
+}
+
 // Whether two logs have different entries at some position.
 pub spec fn conflict(one: [Entry], other: [Entry]) -> Bool {
   any at in 0..min(one.size, other.size) { one[at] != other[at] }
@@ -121,7 +126,7 @@ pub fn Follower.release(edit self, now: Moment) -> List<Packet> {
     (old @hold).holds(@log()[at]) and @log()[at].deadline <= now
   }
 
-  claim @hold.has_nothing_due(now)
+  claim @released_by(now, old self) and @hold.has_nothing_due(now)
 
   // It votes only for logs that it really has.
   claim every at in old @voted_for.size..@voted_for.size { @voted_for[at].is_prefix_of(@log()) }
