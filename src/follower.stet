@@ -35,6 +35,9 @@ pub type Follower {
   }
   // What it holds stays held until its log has passed it.
   claim every method { @hold.keeps(old @hold) }
+  claim if @hold.passed is some(rank) {
+    any entry in @log() { entry.rank() == rank }
+  }
   // A repair never changes what has been confirmed.
   claim every method { (old @confirmed).is_prefix_of(@confirmed) }
 
@@ -133,6 +136,7 @@ pub fn Follower.release(edit self, now: Moment) -> List<Packet> {
 
   var packets = List<Packet>()
   while @hold.release(now) is some(entry) {
+    invariant every packet in packets { @may_send(packet) }
     invariant every held: Entry {
       if @hold.holds(held) { (old @hold).holds(held) }
     }
@@ -143,6 +147,7 @@ pub fn Follower.release(edit self, now: Moment) -> List<Packet> {
     proof toggle_splices(before.history, @history, before.log(), entry, [])
     @voted_for = proof_only(@voted_for + [@log()])
     vote = Vote { follower: @number, id: entry.id, history: @history }
+    prove vote.describes(@voted_for[@voted_for.size - 1])  // This is the log that it's for.
     packets.push(:to_gateway(entry.id.gateway, :released(vote)))
   }
 

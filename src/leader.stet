@@ -35,6 +35,7 @@ pub type Leader {
   // The log is in deadline order, and whatever is released next comes after all of it.
   claim is_in_order(entries_of(@log))
   claim every placement in @log { @hold.has_passed(placement.entry) }
+  claim @hold.passed == @log.last().map(placement => placement.entry.rank())
   // Each digest is that of the log up to its entry.
   claim @history.is_of(entries_of(@log))
   claim every at in 0..@log.size { @log[at].history.is_of(entries_of(@log)[..=at]) }
