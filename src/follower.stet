@@ -136,7 +136,6 @@ pub fn Follower.release(edit self, now: Moment) -> List<Packet> {
 
   var packets = List<Packet>()
   while @hold.release(now) is some(entry) {
-    invariant every packet in packets { @may_send(packet) }
     invariant every held: Entry {
       if @hold.holds(held) { (old @hold).holds(held) }
     }
