@@ -26,6 +26,8 @@
 - A gateway's deadline is always ahead of its own clock, and never before its previous deadline.
   Equal deadlines are ordered by gateway, with the ring first, and then by the order of sending.
 - A bid that misses its deadline keeps its stamp if nothing later has been released yet.
+- A follower takes the leader's repair at once, even if its own clock hasn't reached that deadline.
+  Rule 4 is about what it releases by itself.
 - A closing entry is stamped by the ring like any bid, and may be late and restamped too.
 - A request that hasn't committed after about three round trips is sent again, with the same stamp.
 - The ring is half of `--delay` from the replicas, and the barns from one to two times it. Jitter is

@@ -42,22 +42,45 @@ A bid **missed the close** if it was placed before the hammer but ordered after 
 A million bids take about 10 seconds and 2 GB. A wrong option exits with 2, and lost output with 3.
 
 ## What's proved
-These hold for any clock readings, however packets are delayed, reordered, lost or repeated. Nodes
-are taken to be honest, and to keep their memory.
-- A commit is never taken back or moved. No two requests commit at the same place in the order, and
-  no request at two places. A follower confirms only what the leader's log has.
-- A quick commit has the leader's reply, and the same history digest from a large quorum. A slow one
-  has it confirmed by a majority. That matching digests mean matching logs is only tested.
-- The winner that a gateway is told of is the highest bid at or above the reserve that's before the
-  closing entry in the leader's log, and the earliest of equals. A lot goes unsold only if there's
-  no such bid.
-- A replica's hold releases entries in deadline order, and none before its deadline by that clock.
+These hold for any clock readings, however packets are delayed, reordered, lost or repeated.
+- **Commits stay.** A commit is never taken back or moved. No two requests commit at the same place
+  in the order, and no request at two places. A follower confirms only what the leader's log has.
+- **Replies are true.** The leader's digest for an entry is that of its log up to there. Each vote
+  that a gateway counts is for that request, and is the digest of a log that the follower it names
+  really had. Every field of an entry goes into its hash.
+- **Quorums are real.** Every commit has the leader's reply. After a quick one, a large quorum holds
+  the leader's log up to it, and keeps it, unless two digests collide (see below). After a slow one,
+  a majority has confirmed that log, whatever the digests do.
+- **The right bid wins.** The winner that a gateway is told of is the highest bid at or above the
+  reserve that's before the closing entry in the leader's log, and the earliest of equals. A lot
+  goes unsold only if there's no such bid.
+- **Logs are in deadline order,** at the leader and at every follower, with ties by gateway and then
+  by the order of sending. A replica releases nothing before its own clock reaches the deadline,
+  and when it's asked to release, it keeps nothing that's due.
+- **A bid is entered as it was placed.** Each entry in the leader's log, and in a receipt, is a
+  request that was placed at the gateway it names. Only its deadline can differ, by being later. No
+  request is in that log twice, or has two receipts.
+- **No node forgets a bid.** A gateway keeps it pending until it has a receipt. Once it reaches the
+  leader, it's held or in the log. A follower holds one that's in time until its log has passed it.
+
+## Where the proofs stop
+- Nodes are taken to be honest and to keep their memory, and the leader never changes.
+- A digest is an XOR of SHA-256 hashes. The proof about quick quorums assumes that no follower has
+  voted for a log with other entries than the leader's, and yet the same digest. That's very
+  unlikely by accident, but someone who chose the entries and their delays could arrange it.
+- They're about steps that finish, and don't rule out a panic or running out of memory. Indexes and
+  arithmetic that the compiler can't show to be safe are checked at run time.
+- They end at `Cluster.step`, and say what can't happen, not that anything will.
 
 ## What's only tested
-- Every bid does commit, just as it was placed, while the leader and a majority are up.
-- The quorum behind each commit really has the leader's log up to it, and keeps it. An adversary
-  that makes up schedules and clock readings checks this after each step.
-- The delay estimates, the simulated network and clocks, the timings and the printed tables.
+- Every bid does commit while the leader and a majority are up. An adversary that makes up schedules
+  and clock readings checks this, and so do simulated sales on generated networks.
+- Different logs get different digests. After each step, the adversary compares the whole logs
+  behind every commit.
+- The simulator gives the cluster the sale's bids and each node's own clock, and wakes a replica at
+  each deadline.
+- The options, the delay estimates, the simulated network and clocks, the timings, the reasons for
+  slow commits, and the printed tables.
 
 ## The code
 The nodes' rules are in src/gateway.stet, src/leader.stet and src/follower.stet. Each takes a message
