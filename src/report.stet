@@ -191,3 +191,9 @@ fn longest(spans: [Duration]) -> Text { spans.max().map(span => milliseconds(spa
 
 expect mean([1ms, 2ms, 6300us]) == "3.1ms" and mean([]) == "-"
 expect longest([1ms, 2s, 6ms]) == "2000.0ms" and longest([]) == "-"
+
+// With 90% loss and every time set to an hour, a commit takes this long.
+test "a mean is right however many long waits go into it" {
+  count = each(10_000, 100_000)
+  expect mean(List.filled(count, 60_000h)) == "216000000000.0ms"
+}
