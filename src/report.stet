@@ -181,7 +181,13 @@ fn money(dollars: Int) -> Text { "${dollars.with_commas()}" }
 
 fn milliseconds(span: Duration) -> Text { "{(F64(span.micros()) / 1000.0).to_fixed(1)}ms" }
 
-fn total(spans: [Duration]) -> Duration { spans.sum(span => span.micros()) * 1us }
+fn total(spans: [Duration]) -> Duration {
+  // No time is lost from a total, however many long waits go into it.
+  claim result.micros() == spans.sum(span => span.micros())
+  claim never panics
+
+  spans.sum(span => span.micros()) * 1us
+}
 
 fn mean(spans: [Duration]) -> Text {
   if spans.is_empty() { "-" } else { milliseconds(total(spans) / spans.size) }
