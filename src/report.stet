@@ -84,7 +84,7 @@ fn trip_cells(trip: Trip) -> List<Text> {
     gateway_name(placement.entry.id.gateway),
     describe_command(placement.entry.command),
     describe_outcome(placement.outcome),
-    milliseconds(trip.took),
+    milliseconds(trip.took.micros()),
   ]
 }
 
@@ -96,7 +96,7 @@ fn holding(run: Run) -> Text {
       "{holds.size}",
       mean(holds),
       longest(holds),
-      milliseconds(total(holds)),
+      milliseconds(total_micros(holds)),
     ])
   }
 
@@ -179,21 +179,24 @@ fn replica_name(replica: Replica) -> Text {
 
 fn money(dollars: Int) -> Text { "${dollars.with_commas()}" }
 
-fn milliseconds(span: Duration) -> Text { "{(F64(span.micros()) / 1000.0).to_fixed(1)}ms" }
+fn milliseconds(micros: i128) -> Text { "{(F64(micros) / 1000.0).to_fixed(1)}ms" }
 
-fn total(spans: [Duration]) -> Duration {
+// This isn't a Duration, which would clamp.
+fn total_micros(spans: [Duration]) -> i128 {
   // No time is lost from a total, however many long waits go into it.
-  claim result.micros() == spans.sum(span => span.micros())
+  claim result == spans.sum(span => span.micros())
   claim never panics
 
-  spans.sum(span => span.micros()) * 1us
+  spans.sum(span => i128(span.micros()))
 }
 
 fn mean(spans: [Duration]) -> Text {
-  if spans.is_empty() { "-" } else { milliseconds(total(spans) / spans.size) }
+  if spans.is_empty() { "-" } else { milliseconds(total_micros(spans) / spans.size) }
 }
 
-fn longest(spans: [Duration]) -> Text { spans.max().map(span => milliseconds(span)) else "-" }
+fn longest(spans: [Duration]) -> Text {
+  spans.max().map(span => milliseconds(span.micros())) else "-"
+}
 
 expect mean([1ms, 2ms, 6300us]) == "3.1ms" and mean([]) == "-"
 expect longest([1ms, 2s, 6ms]) == "2000.0ms" and longest([]) == "-"
