@@ -254,6 +254,15 @@ test "a run gives the reason \"late, restamped\" as often as a sweep counts it" 
   })
 }
 
+test "a sweep counts a lone leader's restamps, though they commit quickly" with scenarios {
+  options = "--replicas 1 --percentile 50 --delay 20ms --jitter 20ms --clock-error 0s"
+  with_tool(() => {
+    row = run_command("sweep {options}").stdout.lines()[1].words().list()
+    expect row[3] == "186" and row[4] == "0"
+    expect row[5] != "0"
+  })
+}
+
 // The cells of the table that has this title, without its header.
 fn table_rows(printed: Str, title: Str) -> List<List<Text>> {
   var rows = List<List<Text>>()
