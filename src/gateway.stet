@@ -22,9 +22,11 @@ pub table Setback | description: Str {
   too_few         | "too few quick replies"
 }
 
+pub fn Receipt.was_restamped(self) -> Bool { @commit.placement.entry.deadline != @sent.deadline }
+
 pub fn Receipt.setback(self) -> Setback? {
   if @commit.route == :quick { return none }
-  if @commit.placement.entry.deadline != @sent.deadline { return :restamped }
+  if @was_restamped() { return :restamped }
   if @commit.replies.has_mismatch() { :mismatched } else { :too_few }
 }
 

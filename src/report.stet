@@ -132,7 +132,7 @@ pub fn Comparison.add(edit self, conditions: Conditions, run: Run) {
     "{conditions.clock_error}",
     "{run.trips.count(trip => trip.receipt.commit.route == :quick)}",
     "{run.trips.count(trip => trip.receipt.commit.route == :slow)}",
-    "{run.trips.count(trip => trip.receipt.setback() == :restamped)}",
+    "{run.trips.count(trip => trip.receipt.was_restamped())}",
     "{run.log.count(placement => placement.outcome is :after_close)}",
     mean(run.holds.values().flat_map(holds => holds)),
     mean(run.trips.map(trip => trip.took)),
