@@ -3,6 +3,7 @@
 import random
 import ./auction { Bid }
 import ./entry { Entry }
+import ./samples { at_ms, stamped }
 
 table Shape | replicas: Size | quick: Size | slow: Size {
   three     | 3              | 3           | 2
@@ -157,4 +158,39 @@ test "nothing commits while the leader is cut off from every follower" {
   }
 
   expect cluster.leader.log.size == 1 and cluster.receipts().is_empty()
+}
+
+// Each x is a bid that never reaches the followers. The SHA-256 hashes of those entries XOR to
+// zero, and any 257 entries have such a subset.
+const lost_bids: List<Text> = [
+  "x..xxx..x.xxx..x...x..xxxxx..x.x...x..x..xxx.x.x.xxx.xxxxxxx.xx.xxx.x.x.x.xx.x.x.xx.x.",
+  "....xxxx....x.xx....xxxxxx.xx...x..x..x.x..xxxx.x.......x...xx....xx..xxxx..x.xx.....x",
+  ".xx.xxxx.xxx...x.x.x.xxx...xx.x.x..xxxx.xx..xx..xxx..x.x.x...x.xx..xx..x.x.xxxxx..x.x",
+]
+
+test "a lot isn't sold to a bid that only the leader has, even if the lost bids' hashes cancel" {
+  marks = lost_bids.join("") + "."
+  commands = List.filled_by(257, number => stamped(number, 0).command) + [Command.close(0)]
+  var cluster = Cluster(2, 1, 95, reserves)
+  for number, command in commands {
+    for ticket in cluster.step(:place(0, command), at_ms(number)) {
+      if marks[number] == '.' or cluster.in_flight[ticket] is :to_leader(_) {
+        _ = cluster.step(:deliver(ticket), at_ms(number))
+      }
+    }
+  }
+
+  // Every reply arrives, but no repair does.
+  for replica in cluster.replicas() {
+    for ticket in cluster.step(:release(replica), at_ms(300)) {
+      if cluster.in_flight[ticket] is :to_gateway(_, _) {
+        _ = cluster.step(:deliver(ticket), at_ms(300))
+      }
+    }
+  }
+
+  expect cluster.followers.map(follower => follower.whole_log().size) == [125, 125]
+  expect cluster.receipts().map(receipt => receipt.commit.placement.outcome) == []
+  heal(edit cluster)
+  check_settled(cluster, [commands])
 }
