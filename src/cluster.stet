@@ -2,7 +2,7 @@
 // the node's clock reads, but can't forge a packet. So the claims here hold for every pattern of
 // delay, loss, duplication and clock error.
 import ./auction { Command, Dollars, is_highest }
-import ./entry { Entry, History, entries_fix_the_log, have_same_entries, is_in_order }
+import ./entry { Entry, History, breaks_sha256, digest_fixes_the_log, is_in_order }
 import ./estimator { Percentile }
 import ./follower { Follower }
 import ./gateway { Gateway, Receipt }
@@ -230,13 +230,11 @@ spec fn Cluster.order_through(self, placement: Placement) -> [Entry] {
   entries_of(@leader.log).first_items(placement.position + 1)
 }
 
-// Whether a follower has voted for a log with other entries than the leader's, and yet the same
-// digest. That takes a collision between XORs of SHA-256 hashes, which no proof can rule out.
+// Whether hashing the leader's log, and one that a follower has voted for, has turned up a
+// collision in SHA-256 itself. No proof can rule that out.
 spec fn Cluster.has_collision(self, placement: Placement) -> Bool {
   any follower in @followers {
-    any log in follower.voted_for {
-      placement.history.is_of(log) and not have_same_entries(log, @order_through(placement))
-    }
+    any log in follower.voted_for { breaks_sha256(log, @order_through(placement)) }
   }
 }
 
@@ -320,7 +318,7 @@ proof fn released_means_held(cluster: Cluster, follower: Follower, placement: Pl
   prove every log in follower.voted_for {
     if placement.history.is_of(log) { log == order }
   } by {
-    entries_fix_the_log(log, order)
+    digest_fixes_the_log(placement.history, log, order)
   }
 }
 

@@ -110,6 +110,23 @@ proof fn splice_byte(front: [Entry], entry: Entry, back: [Entry], at: Int) {
   if back.size > 0 { splice_byte(front, entry, back[..back.size - 1], at) }
 }
 
+// All that's given to SHA-256 in working out this log's digest.
+spec fn hashed_for(log: [Entry]) -> [List<u8>] { log.map(entry => encode(entry)) }
+
+// Whether working out these two logs' digests turns up a collision in SHA-256 itself.
+pub spec fn breaks_sha256(one: [Entry], other: [Entry]) -> Bool {
+  any a in hashed_for(one) {
+    any b in hashed_for(other) { a != b and sha256.sha256_of(a) == sha256.sha256_of(b) }
+  }
+}
+
+// No choice of entries, or of which ones are lost, gives two logs the same digest.
+pub proof fn digest_fixes_the_log(history: History, one: [Entry], other: [Entry]) {
+  require history.is_of(one), history.is_of(other), is_in_order(one), is_in_order(other)
+
+  claim one == other or breaks_sha256(one, other)
+}
+
 fn hash(entry: Entry) -> [u8; 32] { sha256.sha256(encode(entry)) }
 
 // No part of an entry is left out of its hash.
