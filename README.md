@@ -39,7 +39,10 @@ A bid **missed the close** if it was placed before the hammer but ordered after 
 | histories differed | A follower released it, but disagreed with the leader about what came before. |
 | too few quick replies | A follower was down, got it late or had a slow clock, or its reply was lost or overtaken by the repair. |
 
-A million bids take about 10 seconds and 2 GB. A wrong option exits with 2, and lost output with 3.
+A million bids take about 10 seconds and 2 GB. A long sale is much slower with a `--delay` of
+minutes, since a repair makes a follower hash its unconfirmed entries again.
+
+A wrong option exits with 2, and lost output with 3.
 
 ## What's proved
 These hold for any clock readings, however packets are delayed, reordered, lost or repeated.
@@ -47,10 +50,10 @@ These hold for any clock readings, however packets are delayed, reordered, lost 
   in the order, and no request at two places. A follower confirms only what the leader's log has.
 - **Replies are true.** The leader's digest for an entry is that of its log up to there. Each vote
   that a gateway counts is for that request, and is the digest of a log that the follower it names
-  really had. Every field of an entry goes into its hash.
+  really had. Two logs share a digest only if hashing them turns up a collision in SHA-256.
 - **Quorums are real.** Every commit has the leader's reply. After a quick one, a large quorum holds
-  the leader's log up to it, and keeps it, unless two digests collide (see below). After a slow one,
-  a majority has confirmed that log, whatever the digests do.
+  the leader's log up to it, and keeps it, barring such a collision. After a slow one, a majority
+  has confirmed that log, whatever the digests do.
 - **The right bid wins.** The winner that a gateway is told of is the highest bid at or above the
   reserve that's before the closing entry in the leader's log, and the earliest of equals. A lot
   goes unsold only if there's no such bid.
@@ -65,9 +68,6 @@ These hold for any clock readings, however packets are delayed, reordered, lost 
 
 ## Where the proofs stop
 - Nodes are taken to be honest and to keep their memory, and the leader never changes.
-- A digest is an XOR of SHA-256 hashes. The proof about quick quorums assumes that no follower has
-  voted for a log with other entries than the leader's, and yet the same digest. That's very
-  unlikely by accident, but someone who chose the entries and their delays could arrange it.
 - They're about steps that finish, and don't rule out a panic or running out of memory. Indexes and
   arithmetic that the compiler can't show to be safe are checked at run time.
 - They end at `Cluster.step`, and say what can't happen, not that anything will.
@@ -75,8 +75,6 @@ These hold for any clock readings, however packets are delayed, reordered, lost 
 ## What's only tested
 - Every bid does commit while the leader and a majority are up. An adversary that makes up schedules
   and clock readings checks this, and so do simulated sales on generated networks.
-- Different logs get different digests. After each step, the adversary compares the whole logs
-  behind every commit.
 - The simulator gives the cluster the sale's bids and each node's own clock, and wakes a replica at
   each deadline.
 - The options, the delay estimates, the simulated network and clocks, the timings, the reasons for

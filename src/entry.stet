@@ -1,5 +1,5 @@
 // What the replicas put in order, and how they compare what they have.
-import sha256
+import sha256 { sha256, sha256_of }
 import ./auction { Command }
 
 // A gateway numbers its requests from 0.
@@ -34,100 +34,73 @@ pub spec fn is_in_order(log: [Entry]) -> Bool {
   }
 }
 
-pub spec fn have_same_entries(one: [Entry], other: [Entry]) -> Bool {
-  (every entry in one { other.has(entry) }) and every entry in other { one.has(entry) }
-}
-
-// This is why a digest can ignore order.
-pub proof fn entries_fix_the_log(one: [Entry], other: [Entry]) {
-  require is_in_order(one), is_in_order(other), have_same_entries(one, other)
-
-  claim one == other
-}
-
-// A digest of a replica's log: the XOR of its entries' hashes. Logs are in order of rank, so two
-// with the same entries are the same log, and a repair can take an entry out without hashing the
-// rest again. It guards against accidents, and not against a node that lies.
+// A digest of a replica's log. Each entry is hashed together with the digest of those before it.
+// Hashes that were only XORed would be cheaper to repair, but some of any 257 of them cancel.
 pub type History { digest: [u8; 32] }
 
 // Whether this is the digest of this log.
 pub spec fn History.is_of(self, log: [Entry]) -> Bool {
   opaque
-  every at in 0..32 { @digest[at] == digest_byte(log, at) }
+  @digest[..] == sha256_of(preimage(log))
 }
 
-spec fn digest_byte(log: [Entry], at: Int) -> u8 {
-  require 0 <= at < 32
-
-  last = log.last() else return 0
-  digest_byte(log[..log.size - 1], at) ^ hash(last)[at]
+// The bytes whose hash is this log's digest.
+spec fn preimage(log: [Entry]) -> [u8] {
+  last = log.last() else return []
+  sha256_of(preimage(log[..log.size - 1])) + encode(last)
 }
 
 pub fn History.empty() -> History {
   claim result.is_of([])
 
-  History { digest: [0; 32] }
+  History { digest: sha256([]) }
 }
 
-// Adds an entry, or takes it out if it's already in.
-pub fn History.toggle(edit self, entry: Entry) {
-  claim @is_toggled(old self, entry)
+pub fn History.add(edit self, entry: Entry) {
+  claim @extends(old self, entry)
 
-  bytes = hash(entry)
-  for at in 0..32 { @digest[at] ^= bytes[at] }
+  @digest = sha256(@digest[..] + encode(entry))
 }
 
-pub spec fn History.is_toggled(self, before: History, entry: Entry) -> Bool {
+pub spec fn History.extends(self, before: History, entry: Entry) -> Bool {
   opaque
-  every at in 0..32 { @digest[at] == (before.digest[at] ^ hash(entry)[at]) }
+  @digest[..] == sha256_of(before.digest[..] + encode(entry))
 }
 
-// Toggling an entry adds it at any place in a log, or takes it out from there.
-pub proof fn toggle_splices(
-  before: History,
-  after: History,
-  front: [Entry],
-  entry: Entry,
-  back: [Entry],
-) {
-  require after.is_toggled(before, entry)
+pub proof fn add_appends(before: History, after: History, log: [Entry], entry: Entry) {
+  require after.extends(before, entry)
 
-  claim if before.is_of(front + back) { after.is_of(front + [entry] + back) }
-  claim if before.is_of(front + [entry] + back) { after.is_of(front + back) }
-
-  prove every at in 0..32 {
-    digest_byte(front + [entry] + back, at) == (digest_byte(front + back, at) ^ hash(entry)[at])
-  } by {
-    splice_byte(front, entry, back, at)
-  }
+  claim if before.is_of(log) { after.is_of(log + [entry]) }
 }
-
-proof fn splice_byte(front: [Entry], entry: Entry, back: [Entry], at: Int) {
-  require 0 <= at < 32
-
-  claim digest_byte(front + [entry] + back, at) == (digest_byte(front + back, at) ^ hash(entry)[at])
-
-  if back.size > 0 { splice_byte(front, entry, back[..back.size - 1], at) }
-}
-
-// All that's given to SHA-256 in working out this log's digest.
-spec fn hashed_for(log: [Entry]) -> [List<u8>] { log.map(entry => encode(entry)) }
 
 // Whether working out these two logs' digests turns up a collision in SHA-256 itself.
 pub spec fn breaks_sha256(one: [Entry], other: [Entry]) -> Bool {
-  any a in hashed_for(one) {
-    any b in hashed_for(other) { a != b and sha256.sha256_of(a) == sha256.sha256_of(b) }
+  if preimage(one) != preimage(other) {
+    return sha256_of(preimage(one)) == sha256_of(preimage(other))
   }
+
+  one.size > 0 and other.size > 0 and breaks_sha256(one[..one.size - 1], other[..other.size - 1])
 }
 
 // No choice of entries, or of which ones are lost, gives two logs the same digest.
 pub proof fn digest_fixes_the_log(history: History, one: [Entry], other: [Entry]) {
-  require history.is_of(one), history.is_of(other), is_in_order(one), is_in_order(other)
+  require history.is_of(one), history.is_of(other)
 
   claim one == other or breaks_sha256(one, other)
+
+  same_hash_fixes_the_log(one, other)
 }
 
-fn hash(entry: Entry) -> [u8; 32] { sha256.sha256(encode(entry)) }
+proof fn same_hash_fixes_the_log(one: [Entry], other: [Entry]) {
+  require sha256_of(preimage(one)) == sha256_of(preimage(other))
+
+  claim one == other or breaks_sha256(one, other)
+
+  if preimage(one) == preimage(other) and one.size > 0 and other.size > 0 {
+    same_hash_fixes_the_log(one[..one.size - 1], other[..other.size - 1])
+    encodings_differ(one[one.size - 1], other[other.size - 1])
+  }
+}
 
 // No part of an entry is left out of its hash.
 pub proof fn encodings_differ(first: Entry, second: Entry) {

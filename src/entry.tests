@@ -9,8 +9,6 @@ test "a new deadline changes the history" (entry: Entry) {
   expect (history_of([entry]) == history_of([restamped])) == (entry.deadline == Moment.epoch())
 }
 
-test "taking an entry out leaves the history of the others" (first: Entry, rest: List<Entry>) {
-  var history = history_of([first] + rest)
-  history.toggle(first)
-  expect history == history_of(rest)
+test "the order of a log changes its history" (first: Entry, second: Entry) {
+  expect (history_of([first, second]) == history_of([second, first])) == (first == second)
 }

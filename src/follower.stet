@@ -1,6 +1,6 @@
 // A follower: a replica that orders entries by itself, and then has that order confirmed or
 // repaired by the leader. Its log is the confirmed entries, followed by the tentative ones.
-import ./entry { Entry, History, RequestId, is_in_order, precedes, toggle_splices }
+import ./entry { Entry, History, RequestId, add_appends, is_in_order, precedes }
 import ./hold { Hold }
 import ./messages { Packet, Placement, ToFollower, Vote, is_true_of, request_in, speaks_for_leader }
 
@@ -9,8 +9,8 @@ pub type Follower {
   pub readonly hold: Hold,
   pub readonly confirmed: List<Entry> = [],
   pub readonly tentative: Deque<Entry> = Deque(),
-  confirmed_history: History = History.empty(),
-  history: History = History.empty(),
+  confirmed_history: History,
+  history: History? = none,  // A repair that changes the log clears this, until the next release.
   confirmations: Map<RequestId, Vote> = Map(),
   early_repairs: Map<Size, Entry> = Map(),  // These wait for a gap before them to be filled.
   // Its log at each release.
@@ -23,7 +23,8 @@ pub type Follower {
   }
   claim every entry in @log() { @hold.has_passed(entry) }
   // Its digests are those of its logs, whatever repairs have put in and taken out.
-  claim @history.is_of(@log()) and @confirmed_history.is_of(@confirmed)
+  claim @confirmed_history.is_of(@confirmed)
+  claim if @history is some(history) { history.is_of(@log()) }
   // It keeps each log that it has voted for, unless the leader's order turns out to differ.
   claim every log in @voted_for { log.is_prefix_of(@log()) or conflict(log, @confirmed) }
   claim if is_in_order(@confirmed) {
@@ -82,7 +83,7 @@ pub spec fn Follower.follows(self, log: [Placement]) -> Bool {
 pub fn Follower.new(number: Size) -> Follower {
   claim result.follows([]) and result.number == number and result.voted_for.size == 0
 
-  Follower { number, hold: Hold() }
+  Follower { number, hold: Hold(), confirmed_history: History.empty() }
 }
 
 pub fn Follower.receive(edit self, message: ToFollower, now: Moment) -> List<Packet> {
@@ -140,17 +141,34 @@ pub fn Follower.release(edit self, now: Moment) -> List<Packet> {
       if @hold.holds(held) { (old @hold).holds(held) }
     }
 
-    spec before = self
+    var history = @history else rehash(proof_only(@confirmed), @confirmed_history, @tentative)
+    spec before = history
+    history.add(entry)
+    proof add_appends(before, history, @log(), entry)
+    @history = history
     @tentative.push_back(entry)
-    @history.toggle(entry)
-    proof toggle_splices(before.history, @history, before.log(), entry, [])
     @voted_for = proof_only(@voted_for + [@log()])
-    vote = Vote { follower: @number, id: entry.id, history: @history }
+    vote = Vote { follower: @number, id: entry.id, history }
     prove vote.describes(@voted_for[@voted_for.size - 1])  // This is the log that it's for.
     packets.push(:to_gateway(entry.id.gateway, :released(vote)))
   }
 
   packets
+}
+
+fn rehash(confirmed: ProofOnly<List<Entry>>, start: History, tentative: Deque<Entry>) -> History {
+  claim if start.is_of(confirmed) { result.is_of(confirmed + tentative.items()) }
+
+  var history = start
+  for at, entry in tentative {
+    invariant if start.is_of(confirmed) { history.is_of(confirmed + tentative.items()[..at]) }
+
+    spec before = history
+    history.add(entry)
+    proof add_appends(before, history, confirmed + tentative.items()[..at], entry)
+  }
+
+  history
 }
 
 fn Follower.repair(edit self, position: Size, entry: Entry) -> List<Packet> {
@@ -180,26 +198,20 @@ fn Follower.confirm(edit self, entry: Entry) -> Vote {
   claim every kept in @tentative.items() { (old @tentative).items().has(kept) }
 
   spec released = @tentative.items()
-  spec was_next = released.size > 0 and released[0] == entry
+  was_next = @tentative.first() == entry
+  if not was_next { @history = none }
   @hold.skip_to(entry.rank())
   while @tentative.first() is some(first) and first.rank() <= entry.rank() {
-    invariant @history.is_of(@confirmed + @tentative.items())
     invariant if was_next {
       @tentative.items() == released or @tentative.items() == released[1..]
     }
 
-    spec history = @history
-    @history.toggle(first)
-    proof toggle_splices(history, @history, @confirmed, first, @tentative.items()[1..])
     @tentative.pop_front()
   }
 
-  spec history = @history
   @confirmed.push(entry)
-  @history.toggle(entry)
-  @confirmed_history.toggle(entry)
-  proof toggle_splices(history, @history, old @confirmed, entry, @tentative.items())
-  proof toggle_splices(old @confirmed_history, @confirmed_history, old @confirmed, entry, [])
+  @confirmed_history.add(entry)
+  proof add_appends(old @confirmed_history, @confirmed_history, old @confirmed, entry)
 
   // If it had released this entry next, its log is as it was. Otherwise it was wrong from here on.
   prove if was_next { @confirmed + @tentative.items() == (old self).log() }

@@ -1,7 +1,7 @@
 // The leader: the replica whose log decides the order. It restamps the entries that arrive late,
 // runs the auction, and tells the followers what it has put at each position.
 import ./auction { Auction, Dollars, is_highest }
-import ./entry { Entry, History, Rank, RequestId, is_in_order, toggle_splices }
+import ./entry { Entry, History, Rank, RequestId, add_appends, is_in_order }
 import ./hold { Hold }
 import ./messages { Packet, Placement, ToLeader, entries_of, is_true_of, is_vote, request_in }
 
@@ -12,7 +12,7 @@ pub type Leader {
   pub readonly hold: Hold,
   pub readonly log: List<Placement> = [],
   pub readonly auction: Auction,
-  history: History = History.empty(),
+  history: History,
   requests: Map<RequestId, Status> = Map(),
   pub readonly received: ProofOnly<List<Entry>> = proof_only([]),
 }
@@ -63,7 +63,7 @@ pub spec fn Leader.may_send(self, packet: Packet) -> Bool {
 pub fn Leader.new(follower_count: Size, reserves: [Dollars]) -> Leader {
   claim result.log.is_empty() and result.auction.reserves == reserves and result.received.size == 0
 
-  Leader { follower_count, hold: Hold(), auction: Auction(reserves) }
+  Leader { follower_count, hold: Hold(), auction: Auction(reserves), history: History.empty() }
 }
 
 pub fn Leader.receive(edit self, message: ToLeader, now: Moment) -> List<Packet> {
@@ -128,8 +128,8 @@ fn Leader.release_next(edit self, now: Moment) -> Placement? {
   }
 
   entry = try @hold.release(now)
-  @history.toggle(entry)
-  proof toggle_splices(old @history, @history, entries_of(@log), entry, [])
+  @history.add(entry)
+  proof add_appends(old @history, @history, entries_of(@log), entry)
   outcome = @auction.apply(entry.command)
   placement = Placement { position: @log.size, entry, history: @history, outcome }
   @requests[entry.id] = :placed(placement.position)

@@ -16,7 +16,7 @@ pub fn stamped(number: Size, deadline_ms: Int) -> Entry {
 
 pub fn history_of(entries: [Entry]) -> History {
   var history = History.empty()
-  for entry in entries { history.toggle(entry) }
+  for entry in entries { history.add(entry) }
   history
 }
 
