@@ -62,7 +62,8 @@ These hold for any clock readings, however packets are delayed, reordered, lost 
   and when it's asked to release, it keeps nothing that's due.
 - **A bid is entered as it was placed.** Each entry in the leader's log, and in a receipt, is a
   request that was placed at the gateway it names. Only its deadline can differ, by being later. No
-  request is in that log twice, or has two receipts.
+  request is in that log twice, or has two receipts. The leader holds a new request with its own
+  stamp, unless a later one has been released.
 - **No node forgets a bid.** A gateway keeps it pending until it has a receipt. Once it reaches the
   leader, it's held or in the log. A follower holds one that's in time until its log has passed it.
 

@@ -71,6 +71,11 @@ pub fn Leader.receive(edit self, message: ToLeader, now: Moment) -> List<Packet>
   claim @received == if message is :submit(entry) { old @received + [entry] } else { old @received }
   claim every packet in result { @may_send(packet) }
 
+  // A new request keeps its stamp, unless something that ranks after it has been released.
+  claim if message is :submit(entry) and not @hold.has_passed(entry) {
+    @hold.holds(entry) or (old @received).any(sent => sent.id == entry.id)
+  }
+
   match message {
     :submit(entry) => @submit(entry, now)
     :probe(probe) => [probe.answer(:leader, now)]
