@@ -12,6 +12,9 @@ pub fn majority(replicas: Size) -> Int {
 pub fn quick_quorum(replicas: Size) -> Int {
   claim if replicas > 0 { majority(replicas) <= result <= replicas }
 
+  // One fewer would be no more than half of some majority.
+  claim 2 * (result - 1 + majority(replicas) - replicas) <= majority(replicas)
+
   replicas - (majority(replicas) - 1) / 2
 }
 
