@@ -163,9 +163,7 @@ fn rehash(confirmed: ProofOnly<List<Entry>>, start: History, tentative: Deque<En
   for at, entry in tentative {
     invariant if start.is_of(confirmed) { history.is_of(confirmed + tentative.items()[..at]) }
 
-    spec before = history
     history.add(entry)
-    proof add_appends(before, history, confirmed + tentative.items()[..at], entry)
   }
 
   history
