@@ -39,8 +39,9 @@ A bid **missed the close** if it was placed before the hammer but ordered after 
 | histories differed | A follower released it, but disagreed with the leader about what came before. |
 | too few quick replies | A follower was down, got it late or had a slow clock, or its reply was lost or overtaken by the repair. |
 
-A million bids take about 10 seconds and 2 GB. A long sale is much slower with a `--delay` of
-minutes, since a repair makes a follower hash its unconfirmed entries again.
+A million bids take about 10 seconds and 2 GB. With 90% loss, each takes some 300 times as long. A
+long sale is also much slower with a `--delay` of minutes, since a repair makes a follower hash its
+unconfirmed entries again.
 
 A wrong option exits with 2, and lost output with 3.
 
@@ -76,6 +77,7 @@ These hold for any clock readings, however packets are delayed, reordered, lost 
 ## What's only tested
 - Every bid does commit while the leader and a majority are up. An adversary that makes up schedules
   and clock readings checks this, and so do simulated sales on generated networks.
+- Whether a bid is told that it's leading, outbid, below the reserve or too late.
 - The simulator gives the cluster the sale's bids and each node's own clock, and wakes a replica at
   each deadline.
 - The options, the delay estimates, the simulated network and clocks, the timings, the reasons for
