@@ -1,29 +1,7 @@
 # Notes
 
 ## Open questions
-- **Can the leader fail?** SPEC.md has no elections, so the leader is fixed and stays up. Followers
-  may be down. The quick quorum is still sized so that a successor could recover a quick commit.
-- **Does a bid count if it's placed before the hammer, but ordered after the closing entry?** No,
-  even if it reached the leader first and a fast clock stamped it later: SPEC.md goes by the
-  committed order. So two runs with different clock errors can have different winners, though no run
-  changes what it has committed. The report counts such bids. The ring could instead stamp its
-  closing entry further ahead, to give the barns time.
-- **Can a bid that's placed after the hammer win?** Yes, if the closing entry is lost or late, and
-  the bid is ordered first. The made-up sale has no such bids.
-- **Who may close a lot?** The replicas take a closing entry from any gateway, though only the ring
-  sends one. They could refuse a barn's.
-- **Should a stamp have a limit?** It has none, so one clock reading that's a year ahead holds up
-  that gateway's later bids for a year, and one at the very last Moment can make the leader panic.
-  The simulator's clocks are never more than an hour out. The leader could restamp such a bid.
-- **Must a follower hold a repair until its deadline?** It takes the leader's repair at once, even
-  if its own clock is behind. Rule 4 is about what it releases by itself. Waiting would let one slow
-  clock hold up the slow path too.
-- **Should the size of a whole run have a limit?** Each count has one, but `--lots` times `--bids`
-  doesn't, so a sale that's too large runs out of memory and isn't refused.
-- **How large is a "large quorum"?** Large enough to be more than half of every majority: 3 of 3,
-  4 of 5, 6 of 7.
-- **What is a "valid" bid?** One for a lot in the catalog, at or above its reserve. There's no
-  minimum raise, and of two equal bids the earlier in the committed order wins.
+None.
 
 ## Rules that must always hold
 1. Once my bid is committed, its place in the order never changes and nobody else is given that
@@ -32,11 +10,27 @@
    Otherwise it commits only when a majority has the leader's order.
 3. Each lot goes to the highest valid bid committed before its closing entry.
 4. A replica releases the bids that it holds in deadline order, and none before its deadline.
-5. My bid is entered once, as I placed it, however late it is and however often it's sent.
-6. While the leader and a majority are up, my bid commits, whatever the delay, loss and clock error.
-   They can still make it miss the close.
+5. My bid is entered once, as I placed it, however late it is and however often it's sent. Or else a
+   last call turns it away, and it's never entered.
+6. While the leader and a majority are up, a bid that my gateway takes commits, whatever the delay,
+   loss and clock error. Without a last call, they can still make it miss the close.
+7. With a last call, every bid that a gateway takes is ordered before its lot's closing entry,
+   whatever the delay, loss and clocks. So no bid placed before the hammer misses the close.
+8. While the leader and a majority are up, every lot closes, once.
 
 ## Other rules
+- The leader is fixed and stays up. Followers may be down.
+- A large quorum is more than half of every majority, so that a successor could recover a quick
+  commit.
+- A valid bid is for a lot in the catalog, at or above its reserve. There's no minimum raise, and of
+  two equal bids the earlier in the committed order wins.
+- Without a last call, the hammer places the closing entry at once, and only the committed order
+  counts. A bid placed before the hammer can miss the close, and one placed after it can win.
+- The replicas take a closing entry from any gateway, though only the ring sends one.
+- A follower takes the leader's repair at once, even before its deadline. Rule 4 is about what it
+  releases by itself.
+- A stamp has no limit, so one wild clock reading holds up that gateway's later bids, and one at the
+  very last Moment can make the leader panic. The simulator's clocks are at most an hour out.
 - A gateway's deadline is always ahead of its own clock, and never before its previous deadline.
   Equal deadlines are ordered by gateway, with the ring first, and then by the order of sending.
 - A bid that misses its deadline keeps its stamp if nothing later has been released yet.
@@ -51,3 +45,11 @@
   out the entries that it got from the leader's repair instead.
 - Options are refused if the run could never end (no majority is up) or is far beyond practical:
   more than 90% loss, a time over an hour, or a count over a million.
+- `--lots` times `--bids` has no limit, and nor has a sale file's size, so a sale that's too large
+  runs out of memory.
+- A barn answers a last call once its own bids on that lot have committed, and again whenever it's
+  called after that. At each tick, the ring calls every barn whose answer it still lacks.
+- In a sale file, any run of spaces or tabs parts two words, and those at either end of a line are
+  ignored, even before a #. A number is digits alone. A lot needs a title, in UTF-8.
+- A sale file with no lots is refused without a line number.
+- Bids that are turned away are listed in the order that they were placed.
