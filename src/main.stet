@@ -32,6 +32,7 @@ data RunOptions {
   jitter: Span = 3ms,       // the mean extra delay of a packet
   clock_error: Span = 2ms,  // the most that a clock is ahead or behind
   log: Bool,                // also print the whole committed order
+  winners: Bool,            // print only the table of winners
 }
 
 // Each of these may be given several times, and every combination is run.
@@ -60,6 +61,7 @@ fn output(options: Options) -> Text {
     :run(chosen) => {
       setup = options.setup(chosen.delay, chosen.jitter, chosen.clock_error)
       run = simulation.run(setup, planned)
+      if chosen.winners { return report.winners(planned, run) }
       summary = report.describe(setup, planned, run)
       if chosen.log { summary + "\n" + report.committed_order(run) } else { summary }
     }

@@ -69,6 +69,20 @@ test "a lot with no bids, on one replica and a calm network" with scenarios {
   })
 }
 
+test "--winners prints that table alone, even with --log" with scenarios {
+  stdout = """
+    lot  stock            reserve   price  buyer               missed the close
+      1  Angus steer       $1,250  $2,045  paddle 104, ring                   0
+      2  Hereford heifer   $1,700  $1,875  paddle 207, barn 1                 0
+
+    """
+  flags = each("--winners", "--winners --log")
+  with_tool(() => {
+    expect run_command("run --lots 2 --bids 4 --barns 1 --jitter 20ms --seed 4 {flags}")
+      == CommandResult { stdout }
+  })
+}
+
 // The last row is the same run as the small sale above.
 test "a sweep runs every combination" with scenarios {
   stdout = """

@@ -26,7 +26,7 @@ fn heading(setup: Setup) -> Text {
 }
 
 // Each winner is the one that the ring was told of when the lot's closing entry committed.
-fn winners(sale: Sale, run: Run) -> Text {
+pub fn winners(sale: Sale, run: Run) -> Text {
   var rows: List<List<Text>> = [["lot", "stock", "reserve", "price", "buyer", "missed the close"]]
   var missed = List.filled(sale.catalog.size, 0)
   for placement in run.log {
