@@ -4,6 +4,7 @@ import io
 import ./estimator { Percentile }
 import ./report
 import ./sale
+import ./sale_file
 import ./simulation { Setup }
 import ./world { Conditions, LossPercent, Span }
 
@@ -20,6 +21,7 @@ data Options {
   bids: Count = 30,             // bids on each lot
   percentile: Percentile = 95,  // of recent delays, that a deadline allows for
   loss: LossPercent = 0,        // percent of packets that are lost
+  sale: cli.File?,              // a real sale's record, to replay in place of --lots and --bids
   command: Command,
 } where 2 * down < replicas, "--down must leave a majority of --replicas, or nothing can commit"
 
@@ -55,8 +57,12 @@ fn Options.setup(self, delay: Span, jitter: Span, clock_error: Span) -> Setup {
   }
 }
 
-fn output(options: Options) -> Text {
-  planned = sale.generate(options.seed, options.lots, options.bids, options.barns)
+fn Options.planned_sale(self) -> sale.Sale {
+  file = @sale else return sale.generate(@seed, @lots, @bids, @barns)
+  sale_file.parse(io.read(file.path()), @barns)
+}
+
+fn output(options: Options, planned: sale.Sale) -> Text {
   match options.command {
     :run(chosen) => {
       setup = options.setup(chosen.delay, chosen.jitter, chosen.clock_error)
@@ -85,6 +91,8 @@ fn sweep(options: Options, chosen: SweepOptions, planned: sale.Sale) -> Text {
 
 fn main() -> u8 {
   options = cli.read<Options>("bids") catch e { return cli.report(e) }
-  io.write_stdout(output(options)) catch e { return io.report(3, "bids: output was lost: {e}") }
+  planned = options.planned_sale() catch e { return io.report(2, "bids: --sale: {e}") }
+  text = output(options, planned)
+  io.write_stdout(text) catch e { return io.report(3, "bids: output was lost: {e}") }
   0
 }

@@ -1,5 +1,5 @@
 // These tests run the real main on a simulated machine.
-import server/scenarios { CommandResult, run_command }
+import server/scenarios { CommandResult, run_command, write_file }
 
 fn with_tool(scene: fn()) { scenarios.run(main, autostart: false, scene) }
 
@@ -274,6 +274,59 @@ test "a sweep counts a lone leader's restamps, though they commit quickly" with 
     row = run_command("sweep {options}").stdout.lines()[1].words().list()
     expect row[3] == "186" and row[4] == "0"
     expect row[5] != "0"
+  })
+}
+
+const saturday = """
+  # Saturday's sale
+  lot 2000 Angus steer
+  lot 900 Pen of 3 Boer goats
+
+  1s bid 1 1 201 1900
+  2s bid 1 ring 101 2100
+  2995ms bid 1 3 401 2400
+  3s hammer 1
+  1m bid 2 2 301 850
+  1m30s hammer 2
+
+  """
+
+const calm = "--jitter 0s --clock-error 0s"
+
+// Runs a command on a sale file that has these contents.
+fn replay(contents: Str, arguments: Str) -> CommandResult {
+  write_file("sale.txt", contents)
+  run_command("{arguments} --sale sale.txt")
+}
+
+test "a sale is replayed from its file, whatever --lots and --bids say" with scenarios {
+  stdout = """
+    lot  stock                reserve   price  buyer             missed the close
+      1  Angus steer           $2,000  $2,100  paddle 101, ring                 1
+      2  Pen of 3 Boer goats     $900       -  not sold                         0
+
+    """
+  sizes = each("", " --lots 1000000 --bids 1000000")
+  with_tool(() => {
+    expect replay(saturday, "run {calm} --winners{sizes}") == CommandResult { stdout }
+    row = replay(saturday, "sweep --delay 20ms {calm}{sizes}").stdout.lines()[1]
+    expect row.words().list()[3..7].join(" ") == "6 0 0 1"
+  })
+}
+
+test "a wrong or unreadable sale file prints only an error" with scenarios {
+  command = each("run", "sweep")
+  with_tool(() => {
+    for (result, message) in [
+      (run_command("{command} --sale absent.txt"), "\"absent.txt\": no such file or folder"),
+      (replay("", command), "no lot is listed"),
+      (
+        replay(saturday, "{command} --barns 2"),
+        "line 7: FROM must be ring, or a barn from 1 to --barns",
+      ),
+    ] {
+      expect result == CommandResult { exit_code: 2, stderr: "bids: --sale: {message}\n" }
+    }
   })
 }
 
