@@ -4,6 +4,9 @@ import ./entry { Entry, History, RequestId }
 
 pub type Replica = leader | follower(Size)
 
+// Gateway 0 is at the ring, and the others are in the barns.
+pub const ring = 0
+
 // An entry as it stands in the leader's log. The history covers the log up to and including it.
 pub data Placement { position: Size, entry: Entry, history: History, outcome: Outcome }
 

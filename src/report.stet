@@ -1,7 +1,7 @@
 // Turns a run into text for people.
 import unicode { format_table }
 import ./auction { Best, Command, Outcome }
-import ./messages { Replica }
+import ./messages { Replica, ring }
 import ./quorum
 import ./sale { Sale }
 import ./simulation { Run, Setup, Trip }
@@ -167,7 +167,7 @@ fn describe_outcome(outcome: Outcome) -> Text {
 }
 
 fn gateway_name(gateway: Size) -> Text {
-  if gateway == world.ring { "ring" } else { "barn {gateway}" }
+  if gateway == ring { "ring" } else { "barn {gateway}" }
 }
 
 fn replica_name(replica: Replica) -> Text {

@@ -2,7 +2,7 @@
 // results, so one seed gives the same sale on any network.
 import random
 import ./auction { Bid, Command, Dollars }
-import ./world { ring }
+import ./messages { ring }
 
 pub data Listing { title: Text, reserve: Dollars }
 

@@ -1,8 +1,8 @@
 // Reads the record of a real sale. README.md describes its lines.
 import cli
 import ./auction { Bid, Command, Lot }
+import ./messages { ring }
 import ./sale { Action, Listing, Sale }
-import ./world { ring }
 
 const max_number = 1_000_000_000
 const max_time = 12h

@@ -1,11 +1,8 @@
 // The simulated network and clocks.
 import random
-import ./messages { Replica }
+import ./messages { Replica, ring }
 
 pub type Node = replica(Replica) | gateway(Size)
-
-// Gateway 0 is at the ring, and the others are in the barns.
-pub const ring = 0
 
 pub type Span = Duration where 0s <= it <= 1h, "must be from 0s to 1h"
 pub type LossPercent = Int where 0 <= it <= 90
@@ -44,17 +41,20 @@ pub fn World.transit(edit self, from: Node, to: Node) -> Duration? {
   @least_delay(from, to) + extra
 }
 
-// The ring is closest to the replicas, and the barns are spread out from one delay toward two.
+// The ring is closest to the replicas, and the barns are spread out from one delay toward two. A
+// barn is as far from the ring as from a replica.
 fn World.least_delay(self, from: Node, to: Node) -> Duration {
   delay = @conditions.delay
   match (from, to) {
-    (:gateway(gateway), _) | (_, :gateway(gateway)) => if gateway == ring {
-      delay / 2
-    } else {
-      delay + delay * (gateway - 1) / @barns
-    }
+    (:gateway(barn), _) if barn != ring => @barn_delay(barn)
+    (_, :gateway(barn)) if barn != ring => @barn_delay(barn)
+    (:gateway(_), _) | (_, :gateway(_)) => delay / 2
     else => delay
   }
+}
+
+fn World.barn_delay(self, barn: Size) -> Duration {
+  @conditions.delay + @conditions.delay * (barn - 1) / @barns
 }
 
 pub fn World.clock(self, node: Node, true_time: Moment) -> Moment { true_time + @offsets[node] }

@@ -12,6 +12,13 @@ test "with no jitter, a packet takes its link's delay in either direction" {
   expect world.transit(node, leader) == expected and world.transit(leader, node) == expected
 }
 
+test "a packet between the ring and a barn takes as long as that barn's to a replica" {
+  var world = World(calm, 2, 1)
+  (barn, expected) = each((Node.gateway(1), 20ms), (Node.gateway(2), 30ms))
+  expect world.transit(:gateway(ring), barn) == expected
+  expect world.transit(barn, :gateway(ring)) == expected
+}
+
 test "loss and jitter come out at about their settings" {
   var world = World(Conditions { ..calm, jitter: 5ms, loss: 25 }, 0, 1), arrived = List<Int>()
   for _ in 0..4000 {
