@@ -64,7 +64,7 @@ spec fn is_true_of_followers(message: ToGateway, followers: [Follower]) -> Bool 
   match message {
     :released(vote) => followers.get(vote.follower) is some(voter) and voter.has_released(vote)
     :confirmed(vote) => followers.get(vote.follower) is some(voter) and voter.has_confirmed(vote)
-    :measured(_, _) | :ordered(_) => true
+    :measured(_, _) | :ordered(_) | :last_call(_) | :finished(_, _) => true
   }
 }
 
@@ -77,6 +77,7 @@ pub fn Cluster.new(
   gateway_count: Size,
   percentile: Percentile,
   reserves: [Dollars],
+  has_last_call: Bool = false,
 ) -> Cluster {
   claim result.followers.size == follower_count and result.leader.auction.reserves == reserves
   claim every gateway in result.gateways { gateway.placed.size == 0 }
@@ -84,7 +85,9 @@ pub fn Cluster.new(
   Cluster {
     leader: Leader(follower_count, reserves),
     followers: List.filled_by(follower_count, number => Follower(number)),
-    gateways: List.filled_by(gateway_count, number => Gateway(number, follower_count, percentile)),
+    gateways: List.filled_by(gateway_count, number => {
+      Gateway(number, follower_count, percentile, gateway_count - 1, has_last_call)
+    }),
   }
 }
 
@@ -120,7 +123,7 @@ pub fn Cluster.step(edit self, input: Input, now: Moment) -> List<Ticket> {
 fn Cluster.place(edit self, gateway: Size, command: Command, now: Moment) -> List<Packet> {
   claim every packet in result { @is_honest(packet) }
 
-  @gateways[gateway].submit(command, now)
+  @gateways[gateway].place(command, now)
 }
 
 fn Cluster.deliver(edit self, ticket: Ticket, now: Moment) -> List<Packet> {
@@ -129,10 +132,7 @@ fn Cluster.deliver(edit self, ticket: Ticket, now: Moment) -> List<Packet> {
   match @in_flight[ticket] {
     :to_leader(message) => @leader.receive(message, now)
     :to_follower(follower, message) => @followers[follower].receive(message, now)
-    :to_gateway(gateway, message) => {
-      @gateways[gateway].receive(message)
-      []
-    }
+    :to_gateway(gateway, message) => @gateways[gateway].receive(message, now)
   }
 }
 

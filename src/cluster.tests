@@ -3,6 +3,7 @@
 import random
 import ./auction { Bid }
 import ./entry { Entry }
+import ./messages { ring }
 import ./samples { at_ms, stamped }
 
 table Shape | replicas: Size | quick: Size | slow: Size {
@@ -76,6 +77,25 @@ fn model_winner(order: [Entry], lot: Size) -> Bid? {
   valid.first_where(bid => bid.dollars == highest)
 }
 
+// Takes one step of the adversary's choice, or returns a command to place and its gateway.
+fn meddle(edit cluster: Cluster, edit rng: random.Rng, now: Moment) -> (Size, Command)? {
+  gateway = rng.below(cluster.gateways.size)
+  replicas = cluster.replicas()
+  match rng.below(100) {
+    0..=3 => return (gateway, any_command(edit rng))
+    4 => _ = cluster.step(:tick_gateway(gateway), now)
+    5 => _ = cluster.step(:tick_leader, now)
+    6..=29 => _ = cluster.step(:release(replicas[rng.below(replicas.size)]), now)
+    else => {
+      ticket = try rng.choice(cluster.in_flight.keys())
+      if rng.chance(0.95) { _ = cluster.step(:deliver(ticket), now) }
+      if rng.chance(0.9) { cluster.discard(ticket) }
+    }
+  }
+
+  none
+}
+
 // Returns the receipts from before the network healed.
 fn run_adversary(seed: Int, shape: Shape) -> List<Receipt> {
   var rng = random.new(seed), cluster = Cluster(shape.replicas - 1, 2, 95, reserves)
@@ -83,21 +103,9 @@ fn run_adversary(seed: Int, shape: Shape) -> List<Receipt> {
   clock_error = rng.choice([0, 5, 500]) else panic("there are choices")
   for ms in 0..500 {
     now = Moment.from_ms(ms + rng.between(-clock_error, clock_error))
-    gateway = rng.below(2)
-    match rng.below(100) {
-      0..=3 => {
-        command = any_command(edit rng)
-        placed[gateway].push(command)
-        _ = cluster.step(:place(gateway, command), now)
-      }
-      4 => _ = cluster.step(:tick_gateway(gateway), now)
-      5 => _ = cluster.step(:tick_leader, now)
-      6..=29 => _ = cluster.step(:release(cluster.replicas()[rng.below(shape.replicas)]), now)
-      else => {
-        ticket = rng.choice(cluster.in_flight.keys()) else continue
-        if rng.chance(0.95) { _ = cluster.step(:deliver(ticket), now) }
-        if rng.chance(0.9) { cluster.discard(ticket) }
-      }
+    if meddle(edit cluster, edit rng, now) is some((gateway, command)) {
+      placed[gateway].push(command)
+      _ = cluster.step(:place(gateway, command), now)
     }
 
     check_quorums(cluster, shape)
@@ -142,6 +150,63 @@ test "the adversary reaches quick commits, and each kind of slow one" {
   var seen = List<Receipt>()
   for seed in 0..20 { seen.append(run_adversary(seed, shape)) }
   expect Set.of(seen.map(receipt => receipt.setback())).size == 4
+}
+
+// Returns how many lots closed before the network healed, and how many bids were turned away.
+fn run_last_calls(seed: Int, shape: Shape) -> (Int, Int) {
+  var rng = random.new(seed), cluster = Cluster(shape.replicas - 1, 3, 95, reserves, true)
+  var taken: List<List<Command>> = [[], [], []], hammered = Set<Size>(), turned_away = 0
+  clock_error = rng.choice([0, 5, 500]) else panic("there are choices")
+  for ms in 0..1500 {
+    now = Moment.from_ms(ms + rng.between(-clock_error, clock_error))
+    (gateway, command) = meddle(edit cluster, edit rng, now) else continue
+    match command {
+      :close(lot) => {
+        hammered.add(lot)
+        _ = cluster.step(:place(ring, command), now)
+      }
+      :bid(bid) => if cluster.step(:place(gateway, command), now).is_empty() {
+        expect hammered.has(bid.lot)
+        turned_away += 1
+      } else {
+        expect not (gateway == ring and hammered.has(bid.lot))
+        taken[gateway].push(command)
+      }
+    }
+  }
+
+  check_quorums(cluster, shape)
+  closed_early = cluster.order().count(entry => entry.command is :close(_))
+
+  // The bids may commit only in the last round of the first.
+  for _ in 0..2 { heal(edit cluster) }
+  var closed = Set<Size>(), entered: List<List<Entry>> = [[], [], []]
+  for entry in cluster.order() {
+    match entry.command {
+      :close(lot) => expect closed.add(lot)
+      :bid(bid) => expect not closed.has(bid.lot)
+    }
+
+    entered[entry.id.gateway].push(entry)
+  }
+
+  placed = entered.map(entries => entries.sorted_by(it => it.id.number).map(it => it.command))
+  expect closed == hammered
+  expect placed.map(commands => commands.filter(command => command is :bid(_))) == taken
+  check_settled(cluster, placed)
+  (closed_early, turned_away)
+}
+
+test "with a last call, each lot closes once, after every bid that was taken on it" (
+  seed: Int,
+  shape: Shape,
+) {
+  _ = run_last_calls(seed, shape)
+}
+
+test "the adversary reaches closes that follow a last call, and bids that are turned away" {
+  counts = List.filled_by(10, seed => run_last_calls(seed, :three))
+  expect counts.sum(it => it.0) >= 10 and counts.sum(it => it.1) >= 10
 }
 
 test "nothing commits while the leader is cut off from every follower" {

@@ -1,10 +1,13 @@
 // A gateway, at the ring or in a barn. It stamps each request with a deadline, sends it to every
 // replica, and counts their replies until it commits.
-import ./auction { Command }
+part last_call
+
+import ./auction { Command, Lot }
 import ./entry { Entry, RequestId, is_in_order }
 import ./estimator { Estimator, Percentile }
 import ./messages {
-  Packet, Placement, Probe, ToGateway, is_in, is_true_of, is_vote, request_in, speaks_for_leader,
+  Packet, Placement, Probe, ToGateway, is_in, is_true_of, is_vote, request_in, ring,
+  speaks_for_leader,
 }
 import ./quorum { Commit, Tally }
 
@@ -33,11 +36,16 @@ pub fn Receipt.setback(self) -> Setback? {
 pub type Gateway {
   pub readonly number: Size,
   pub readonly follower_count: Size,
+  pub readonly barn_count: Size,
+  pub readonly has_last_call: Bool,
   estimator: Estimator,
   last_deadline: Moment? = none,
   pub readonly request_count: Size = 0,
   pending: Map<RequestId, Pending> = Map(),
   pub readonly receipts: List<Receipt> = [],
+  uncommitted: Map<Lot, Size> = Map(),  // How many of the pending requests are bids on each lot.
+  pub readonly stopped: Set<Lot> = Set(),  // A last call has ended its bidding on these lots.
+  awaited: Map<Lot, Set<Size>> = Map(),  // For each lot that the ring has yet to close, the barns.
   pub readonly placed: ProofOnly<List<Entry>> = proof_only([]),  // Each request, as it was stamped.
   pub readonly heard: ProofOnly<List<ToGateway>> = proof_only([]),
 }
@@ -85,14 +93,29 @@ pub spec fn Gateway.follows(self, log: [Placement]) -> Bool {
     }
 }
 
-pub fn Gateway.new(number: Size, follower_count: Size, percentile: Percentile) -> Gateway {
+pub fn Gateway.new(
+  number: Size,
+  follower_count: Size,
+  percentile: Percentile,
+  barn_count: Size = 0,
+  has_last_call: Bool = false,
+) -> Gateway {
   claim result.follows([]) and result.number == number
   claim result.placed.size == 0 and result.heard.size == 0
 
-  Gateway { number, follower_count, estimator: Estimator(percentile) }
+  Gateway { number, follower_count, barn_count, has_last_call, estimator: Estimator(percentile) }
 }
 
-pub fn Gateway.submit(edit self, command: Command, now: Moment) -> List<Packet> {
+// Takes a bid or turns it away. A closing command is the hammer.
+pub fn Gateway.place(edit self, command: Command, now: Moment) -> List<Packet> {
+  match command {
+    :bid(bid) if @stopped.has(bid.lot) => []
+    :close(lot) if @has_last_call => @hammer(lot, now)
+    else => @submit(command, now)
+  }
+}
+
+fn Gateway.submit(edit self, command: Command, now: Moment) -> List<Packet> {
   claim every packet in result { @may_send(packet) }
 
   // The command is stamped for the future, and sent to every replica.
@@ -111,10 +134,11 @@ pub fn Gateway.submit(edit self, command: Command, now: Moment) -> List<Packet> 
   @request_count += 1
   @placed = proof_only(@placed + [sent])
   @pending[sent.id] = Pending { sent, tally: Tally(@follower_count) }
+  if command is :bid(bid) { @uncommitted.get_or_insert(bid.lot, 0) += 1 }
   @to_every_replica(sent)
 }
 
-pub fn Gateway.receive(edit self, message: ToGateway) {
+pub fn Gateway.receive(edit self, message: ToGateway, now: Moment) -> List<Packet> {
   claim every log: List<Placement> {
     if (old self).follows(log) and is_true_of(:to_gateway(@number, message), log) { @follows(log) }
   }
@@ -128,34 +152,50 @@ pub fn Gateway.receive(edit self, message: ToGateway) {
     :measured(replica, delay) => @estimator.record(replica, delay)
     :ordered(placement) => if edit @pending.get(placement.entry.id) is some(request) {
       request.tally.add_placement(placement)
-      @commit_if_ready(placement.entry.id)
+      return @commit_if_ready(placement.entry.id, now)
     }
     :released(vote) => if edit @pending.get(vote.id) is some(request) {
       request.tally.add_released(vote)
-      @commit_if_ready(vote.id)
+      return @commit_if_ready(vote.id, now)
     }
     :confirmed(vote) => if edit @pending.get(vote.id) is some(request) {
       request.tally.add_confirmed(vote)
-      @commit_if_ready(vote.id)
+      return @commit_if_ready(vote.id, now)
+    }
+    :last_call(lot) => {
+      @stopped.add(lot)
+      return @wrap_up(lot, now)
+    }
+    :finished(barn, lot) => if edit @awaited.get(lot) is some(barns) {
+      barns.swap_remove(barn)
+      return @wrap_up(lot, now)
     }
   }
+
+  []
 }
 
-fn Gateway.commit_if_ready(edit self, id: RequestId) {
+fn Gateway.commit_if_ready(edit self, id: RequestId, now: Moment) -> List<Packet> {
   request = @pending[id]
-  commit = request.tally.commit() else return
-  @receipts.push(Receipt { sent: request.sent, commit })
+  commit = request.tally.commit() else return []
+  sent = request.sent
+  @receipts.push(Receipt { sent, commit })
   _ = @pending.swap_remove(id)
+  :bid(bid) = sent.command else return []
+  @uncommitted[bid.lot] -= 1
+  @wrap_up(bid.lot, now)
 }
 
-// Probes the replicas, and sends overdue requests again. Those keep their deadlines, so a replica
-// sees one entry for each request, and only the leader can give it another.
+// Probes the replicas, repeats unanswered last calls, and sends overdue requests again. Those keep
+// their deadlines, so a replica sees one entry for each request, and only the leader can give it
+// another.
 pub fn Gateway.tick(edit self, now: Moment) -> List<Packet> {
   claim every packet in result { @may_send(packet) }
 
   probe = Probe { gateway: @number, sent: now }
   var packets: List<Packet> = [:to_leader(:probe(probe))]
   for follower in 0..@follower_count { packets.push(:to_follower(follower, :probe(probe))) }
+  for lot, barns in @awaited { packets.append(call(barns, lot)) }
 
   for _, edit request in @pending { request.ticks += 1 }
   for _, request in @pending {

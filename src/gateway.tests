@@ -1,3 +1,4 @@
+import ./auction { Bid }
 import ./samples { at_ms, placed, stamped, vote_for }
 
 const first = stamped(0, 110)
@@ -6,12 +7,15 @@ fn to_all(entry: Entry) -> List<Packet> {
   [:to_leader(:submit(entry)), :to_follower(0, :submit(entry)), :to_follower(1, :submit(entry))]
 }
 
+// Without a last call, a gateway answers no message.
+fn Gateway.hear(edit self, message: ToGateway) { expect @receive(message, at_ms(0)).is_empty() }
+
 // A gateway that's 10 ms from the slowest of three replicas, and has sent `first`.
 fn waiting() -> Gateway {
   var gateway = Gateway(0, 2, 95)
-  gateway.receive(:measured(:leader, 4ms))
-  gateway.receive(:measured(:follower(1), 10ms))
-  expect gateway.submit(first.command, at_ms(100)) == to_all(first)
+  gateway.hear(:measured(:leader, 4ms))
+  gateway.hear(:measured(:follower(1), 10ms))
+  expect gateway.place(first.command, at_ms(100)) == to_all(first)
   gateway
 }
 
@@ -19,11 +23,11 @@ fn Gateway.setbacks(self) -> List<Setback?> { @receipts.map(receipt => receipt.s
 
 test "three matching histories commit quickly, and only once" {
   var gateway = waiting()
-  gateway.receive(:released(vote_for(0, [first])))
-  gateway.receive(:ordered(placed([first])))
+  gateway.hear(:released(vote_for(0, [first])))
+  gateway.hear(:ordered(placed([first])))
   expect gateway.receipts.is_empty()
-  for _ in 0..2 { gateway.receive(:released(vote_for(1, [first]))) }
-  gateway.receive(:confirmed(vote_for(1, [first])))
+  for _ in 0..2 { gateway.hear(:released(vote_for(1, [first]))) }
+  gateway.hear(:confirmed(vote_for(1, [first])))
   expect gateway.setbacks() == [none]
   expect gateway.receipts[0].commit.placement == placed([first])
 }
@@ -31,20 +35,18 @@ test "three matching histories commit quickly, and only once" {
 test "a slow commit says what set it back" (setback: Setback) {
   log = [if setback == :restamped { stamped(0, 130) } else { first }]
   var gateway = waiting()
-  if setback != :too_few {
-    gateway.receive(:released(vote_for(0, [stamped(7, 1), first])))
-  }
+  if setback != :too_few { gateway.hear(:released(vote_for(0, [stamped(7, 1), first]))) }
 
-  gateway.receive(:ordered(placed(log)))
-  gateway.receive(:confirmed(vote_for(1, log)))
+  gateway.hear(:ordered(placed(log)))
+  gateway.hear(:confirmed(vote_for(1, log)))
   expect gateway.setbacks() == [setback]
 }
 
 test "deadlines don't go back when the clock does" {
   var gateway = waiting()
-  expect gateway.submit(stamped(1, 0).command, at_ms(50)) == to_all(stamped(1, 110))
-  expect gateway.submit(stamped(2, 0).command, at_ms(200)) == to_all(stamped(2, 210))
-  expect gateway.submit(stamped(3, 0).command, at_ms(150)) == to_all(stamped(3, 210))
+  expect gateway.place(stamped(1, 0).command, at_ms(50)) == to_all(stamped(1, 110))
+  expect gateway.place(stamped(2, 0).command, at_ms(200)) == to_all(stamped(2, 210))
+  expect gateway.place(stamped(3, 0).command, at_ms(150)) == to_all(stamped(3, 210))
 }
 
 test "a request is sent again with the same deadline, until it commits" {
@@ -57,7 +59,70 @@ test "a request is sent again with the same deadline, until it commits" {
   ]
   for _ in 1..patience { expect gateway.tick(at_ms(200)) == probes }
   for _ in 0..2 { expect gateway.tick(at_ms(200)) == probes + to_all(first) }
-  gateway.receive(:ordered(placed([first])))
-  gateway.receive(:confirmed(vote_for(0, [first])))
+  gateway.hear(:ordered(placed([first])))
+  gateway.hear(:confirmed(vote_for(0, [first])))
   expect gateway.tick(at_ms(200)) == probes
+}
+
+fn calls(barns: [Size]) -> List<Packet> {
+  barns.map(barn => Packet.to_gateway(barn, :last_call(0)))
+}
+
+// Gives a gateway the replies that commit the request in these packets. Returns what it then sends.
+fn Gateway.commit(edit self, sent: [Packet]) -> List<Packet> {
+  [:to_leader(:submit(entry)), ..] = sent else panic("no request was sent")
+  @hear(:ordered(placed([entry])))
+  @receive(:confirmed(vote_for(0, [entry])), at_ms(0))
+}
+
+fn bid_on(lot: Lot) -> Command { :bid(Bid { lot, paddle: 1, dollars: 100 }) }
+
+test "a barn stops when it's called, and answers once its bids on that lot have committed" {
+  var barn = Gateway(2, 2, 95, barn_count: 2, has_last_call: true)
+  [one, other, _] = [0, 0, 1].map(lot => barn.place(bid_on(lot), at_ms(0))) else panic("three")
+  expect barn.receive(:last_call(0), at_ms(0)).is_empty()
+  expect barn.place(bid_on(0), at_ms(0)).is_empty()
+  expect barn.place(bid_on(1), at_ms(0)).size == 3
+  expect barn.commit(other).is_empty()
+
+  // The first answer may be lost.
+  answer: List<Packet> = [:to_gateway(ring, :finished(2, 0))]
+  expect barn.commit(one) == answer
+  expect barn.receive(:last_call(0), at_ms(0)) == answer
+}
+
+test "the ring closes a lot once, when it has every barn's answer and its own bids' commits" {
+  var gateway = Gateway(ring, 2, 95, barn_count: 2, has_last_call: true)
+  bid = gateway.place(bid_on(0), at_ms(0))
+  expect gateway.place(:close(0), at_ms(0)) == calls([1, 2])
+  expect gateway.place(bid_on(0), at_ms(0)).is_empty()
+
+  // Here 0 stands for the commit of the ring's own bid.
+  var sent = List<Packet>()
+  for from in each([0, 1, 1, 2], [2, 0, 2, 1], [1, 2, 2, 0]) {
+    expect sent.is_empty()
+    sent = if from == 0 {
+      gateway.commit(bid)
+    } else {
+      gateway.receive(:finished(from, 0), at_ms(0))
+    }
+  }
+
+  expect sent is [:to_leader(:submit(entry)), _, _] and entry.command == :close(0)
+  expect gateway.receive(:finished(1, 0), at_ms(0)).is_empty()
+  expect gateway.place(:close(0), at_ms(0)).is_empty()
+}
+
+test "the ring never gives up on a barn" {
+  var gateway = Gateway(ring, 2, 95, barn_count: 2, has_last_call: true)
+  _ = gateway.place(:close(0), at_ms(0))
+  gateway.hear(:finished(1, 0))
+  for hour in 0..100 {
+    expect gateway.tick(Moment.epoch() + hour * 1h)[3..] == calls([2])
+  }
+}
+
+test "with no barns and no bids to wait for, the hammer closes a lot at once" {
+  var gateway = Gateway(ring, 2, 95, barn_count: 0, has_last_call: true)
+  expect gateway.place(:close(0), at_ms(0)) is [:to_leader(:submit(_)), _, _]
 }

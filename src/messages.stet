@@ -1,5 +1,5 @@
 // What the nodes say to each other. Any message may be delayed, lost or delivered twice.
-import ./auction { Outcome }
+import ./auction { Lot, Outcome }
 import ./entry { Entry, History, RequestId }
 
 pub type Replica = leader | follower(Size)
@@ -26,8 +26,10 @@ pub type ToFollower =
 pub type ToGateway =
   | measured(replica: Replica, delay: Duration)
   | ordered(Placement)
-  | released(Vote)   // The follower reached this history by itself, from its hold.
+  | released(Vote)  // The follower reached this history by itself, from its hold.
   | confirmed(Vote)  // The follower has this history from the leader.
+  | last_call(Lot)  // The hammer has fallen, so a barn must stop taking bids on this lot.
+  | finished(barn: Size, lot: Lot)  // The barn has stopped, and all that it took has committed.
 
 pub type Packet = to_leader(ToLeader) | to_follower(Size, ToFollower) | to_gateway(Size, ToGateway)
 

@@ -1,0 +1,28 @@
+// A last call: the ring holds back a lot's closing entry until every gateway has stopped taking
+// bids on it, and all that they took have committed. None of this goes by a clock.
+part of gateway
+
+// The ring stops taking bids on the lot, and calls every barn.
+fn Gateway.hammer(edit self, lot: Lot, now: Moment) -> List<Packet> {
+  require @has_last_call and @number == ring
+
+  if not @stopped.add(lot) { return [] }
+  barns = Set.of(List.filled_by(@barn_count, at => Size(at + 1)))
+  calls = call(barns, lot)
+  @awaited[lot] = barns
+  calls + @wrap_up(lot, now)
+}
+
+fn call(barns: Set<Size>, lot: Lot) -> List<Packet> {
+  barns.map(barn => Packet.to_gateway(barn, :last_call(lot)))
+}
+
+// Once this gateway has stopped and its bids have committed, a barn tells the ring. The ring
+// places the closing entry, if every barn has told it so.
+fn Gateway.wrap_up(edit self, lot: Lot, now: Moment) -> List<Packet> {
+  if not @stopped.has(lot) or (@uncommitted.get(lot) else 0) > 0 { return [] }
+  if @number != ring { return [:to_gateway(ring, :finished(@number, lot))] }
+  if @awaited.get(lot)?.size != 0 { return [] }
+  @awaited.swap_remove(lot)
+  @submit(:close(lot), now)
+}
