@@ -1,5 +1,6 @@
 // Runs a sale on a cluster in simulated time, and measures it by the true clock, which no node
 // sees.
+import ./auction { Bid, Lot }
 import ./cluster { Cluster, Input, Ticket }
 import ./entry { RequestId }
 import ./estimator { Percentile }
@@ -15,15 +16,21 @@ pub data Setup {
   barns: Size,
   percentile: Percentile,
   conditions: Conditions,
+  has_last_call: Bool = false,
 } where 2 * down < replicas
 
 // One request, from when it was placed until its gateway knew that it had committed.
 pub data Trip { receipt: Receipt, margin: Duration, took: Duration }
 
+// A bid that was placed at a gateway that had stopped, and how long after its lot's hammer.
+pub data Refusal { gateway: Size, bid: Bid, after_hammer: Duration }
+
 pub data Run {
   log: List<Placement>,
   trips: List<Trip>,                    // In the order of the log.
   holds: Map<Replica, List<Duration>>,  // How long each live replica held what it released.
+  turned_away: List<Refusal>,
+  closes: List<Duration>,  // From each hammer until the ring learned the result.
 }
 
 type Event = act(Action) | arrive(Ticket) | alarm(Replica) | tick | step_clock(Node)
@@ -46,9 +53,13 @@ type Simulation {
   arrivals: Map<(Replica, RequestId), Moment> = Map(),
   trips: List<Trip> = [],
   holds: Map<Replica, List<Duration>> = Map(),
+  hammers: Map<Lot, Moment> = Map(),
+  turned_away: List<Refusal> = [],
+  closes: List<Duration> = [],
 }
 
-// Runs until every request has committed, and every live follower has the leader's whole log.
+// Runs until every action has committed or been turned away, and every live follower has the
+// leader's whole log.
 pub fn run(setup: Setup, sale: Sale) -> Run {
   var simulation = Simulation(setup, sale)
   while not simulation.has_settled(sale.actions.size) { simulation.advance() }
@@ -56,6 +67,8 @@ pub fn run(setup: Setup, sale: Sale) -> Run {
     log: simulation.cluster.leader.log,
     trips: simulation.trips.sorted_by(trip => trip.receipt.commit.placement.position),
     holds: simulation.holds,
+    turned_away: simulation.turned_away,
+    closes: simulation.closes,
   }
 }
 
@@ -64,7 +77,13 @@ fn Simulation.new(setup: Setup, sale: Sale) -> Simulation {
   var simulation = Simulation {
     setup,
     world: World(setup.conditions, setup.barns, setup.seed),
-    cluster: Cluster(setup.replicas - 1, setup.barns + 1, setup.percentile, reserves),
+    cluster: Cluster(
+      setup.replicas - 1,
+      setup.barns + 1,
+      setup.percentile,
+      reserves,
+      setup.has_last_call,
+    ),
   }
 
   for gateway in 0..=setup.barns { simulation.step_clock(:gateway(gateway)) }
@@ -73,7 +92,8 @@ fn Simulation.new(setup: Setup, sale: Sale) -> Simulation {
     simulation.holds[replica] = []
   }
 
-  // The sale opens once the gateways have had time to measure their delays.
+  // The sale opens once the gateways have had time to measure their delays. Its actions are all
+  // scheduled now, so each comes before any last call that reaches its barn at the same moment.
   simulation.schedule(0s, :tick)
   warm_up = setup.conditions.tick_interval() * estimator.window
   for action in sale.actions { simulation.schedule(warm_up + action.after, :act(action)) }
@@ -86,7 +106,8 @@ fn Setup.live_replicas(self) -> List<Replica> {
   [Replica.leader] + List.filled_by(@live_followers(), follower => Replica.follower(follower))
 }
 
-fn Simulation.has_settled(self, requests: Size) -> Bool {
+fn Simulation.has_settled(self, actions: Size) -> Bool {
+  requests = actions - @turned_away.size
   @trips.size == requests
     and @cluster.followers[..@setup.live_followers()].all(it => it.confirmed.size == requests)
 }
@@ -109,14 +130,25 @@ fn Simulation.advance(edit self) {
 }
 
 fn Simulation.act(edit self, action: Action) {
-  node = Node.gateway(action.gateway)
-  number = @cluster.gateways[action.gateway].request_count
-  @departures[RequestId { gateway: action.gateway, number }] = Departure {
-    true_time: @now,
-    clock: @world.clock(node, @now),
+  Action { gateway, command, .. } = action
+  has_departed = @step_gateway(gateway, :place(gateway, command))
+  match command {
+    :bid(bid) => if not has_departed {
+      @turned_away.push(Refusal { gateway, bid, after_hammer: @now - @hammers[bid.lot] })
+    }
+    :close(lot) => @hammers[lot] = @now
   }
+}
 
-  @step(node, :place(action.gateway, action.command))
+// Returns whether the gateway placed a request. After a last call, a message can make the ring do
+// so.
+fn Simulation.step_gateway(edit self, gateway: Size, input: Input) -> Bool {
+  number = @cluster.gateways[gateway].request_count
+  @step(:gateway(gateway), input)
+  if @cluster.gateways[gateway].request_count == number { return false }
+  clock = @world.clock(:gateway(gateway), @now)
+  @departures[RequestId { gateway, number }] = Departure { true_time: @now, clock }
+  true
 }
 
 fn Simulation.arrive(edit self, ticket: Ticket) {
@@ -132,7 +164,7 @@ fn Simulation.arrive(edit self, ticket: Ticket) {
     }
     :gateway(gateway) => {
       known = @cluster.gateways[gateway].receipts.size
-      @step(:gateway(gateway), :deliver(ticket))
+      _ = @step_gateway(gateway, :deliver(ticket))
       if @cluster.gateways[gateway].receipts.get(known) is some(receipt) { @record_trip(receipt) }
     }
   }
@@ -144,6 +176,7 @@ fn Simulation.record_trip(edit self, receipt: Receipt) {
   departure = @departures[receipt.sent.id]
   margin = receipt.sent.deadline - departure.clock
   @trips.push(Trip { receipt, margin, took: @now - departure.true_time })
+  if receipt.sent.command is :close(lot) { @closes.push(@now - @hammers[lot]) }
 }
 
 // Lets a replica release what's due, and sets an alarm for when its clock will reach the next

@@ -1,4 +1,4 @@
-import ./auction { Bid }
+import random
 import ./sale { Listing }
 
 const calm = Conditions { delay: 20ms, jitter: 0s, clock_error: 0s, loss: 0 }
@@ -83,6 +83,35 @@ test "the seed changes the network and the clocks, and not only the sale" {
   expect margins[0] == margins[1] and margins[0] != margins[2]
 }
 
+// A call takes 20 ms to barn 1 and 30 ms to barn 2, and a request commits in one round trip.
+test "a last call waits for the farthest barn, and for the last bid that it takes" {
+  hammer = Action { after: 0s, gateway: 0, command: :close(0) }
+  (bids, close, refused) = each<(List<Action>, Duration, List<Duration>)>(
+    ([], 80ms, []),
+    ([bid_from(2, 30ms, 150)], 140ms, []),
+    (
+      [bid_from(0, 0s, 150), bid_from(1, 20_001us, 150), bid_from(2, 1m, 150)],
+      80ms,
+      [0s, 20_001us, 1m],
+    ),
+  )
+  result = run(Setup { ..three, has_last_call: true }, one_lot([hammer] + bids))
+  expect result.closes == [close]
+  expect result.turned_away.map(refusal => refusal.after_hammer) == refused
+  expect result.trips.size == 1 + bids.size - refused.size
+
+  // The closing entry's own trip starts when it's placed.
+  expect result.trips.last()?.took == 20ms and result.trips.last()?.margin == 10ms
+}
+
+test "with no delay, a barn still takes a bid that's placed as the hammer falls" {
+  setup = Setup { ..three, has_last_call: true, conditions: Conditions { ..calm, delay: 0s } }
+  hammer = Action { after: 1s, gateway: 0, command: :close(0) }
+  result = run(setup, one_lot([hammer, bid_from(1, 1s, 150), bid_from(1, 1s + 1us, 200)]))
+  expect result.log.map(placement => placement.outcome) is [:leading, :closed(some(_))]
+  expect result.turned_away.map(refusal => refusal.bid.dollars) == [200]
+}
+
 table Scale | span: Duration {
   zero      | 0s
   small     | 3ms
@@ -109,6 +138,63 @@ test "under any conditions, everything that's placed commits once, at its place 
   expect result.trips.map(trip => trip.receipt.commit.placement) == result.log
   expect result.log.map(placement => "{placement.entry.command}").sorted()
     == planned.actions.map(action => "{action.command}").sorted()
+}
+
+// Three lots that overlap, with hammers among the bids. Each bid has a paddle of its own.
+fn jumbled_sale(seed: Int, barns: Size, pause: Duration) -> Sale {
+  var rng = random.new(seed), actions = List<Action>(), after = 0s
+  for lot in 0..3 {
+    actions.push(Action { after, gateway: 0, command: :close(lot) })
+  }
+
+  for paddle in 0..15 {
+    bid = Bid { lot: rng.below(3), paddle, dollars: rng.between(99, 103) }
+    actions.push(Action { after, gateway: rng.between(0, barns), command: :bid(bid) })
+  }
+
+  rng.shuffle(edit actions)
+  for edit action in actions {
+    after += pause * rng.below(3) / 4
+    action.after = after
+  }
+
+  Sale { catalog: List.filled(3, Listing { title: "Ewe", reserve: 100 }), actions }
+}
+
+test "under any conditions, a last call turns away only late bids, and closes after the rest" (
+  seed: Int,
+  scales: (Scale, Scale, Scale),
+  loss: Loss,
+  down: Few,
+  barns: Few,
+) {
+  (delay, jitter, clock_error) = (scales.0.span, scales.1.span, scales.2.span)
+  conditions = Conditions { delay, jitter, clock_error, loss }
+  replicas = 2 * down + 1
+  setup = Setup { seed, replicas, down, barns, percentile: 95, conditions, has_last_call: true }
+  planned = jumbled_sale(seed, barns, delay + jitter)
+  result = run(setup, planned)
+  order = result.log.map(placement => placement.entry.command)
+  expect result.trips.map(trip => trip.receipt.commit.placement) == result.log
+  expect result.closes.size == 3
+
+  var hammered = Set<Size>()
+  for action in planned.actions {
+    match action.command {
+      :close(lot) => {
+        hammered.add(lot)
+        expect order.count(command => command == action.command) == 1
+      }
+      :bid(bid) => {
+        entered = order.count(command => command == action.command)
+        expect entered + result.turned_away.count(refusal => refusal.bid == bid) == 1
+        if not hammered.has(bid.lot) { expect entered == 1 }
+        if hammered.has(bid.lot) and action.gateway == 0 { expect entered == 0 }
+        close = order.find(:close(bid.lot)) else panic("every lot closes")
+        expect not order[close..].has(action.command)
+      }
+    }
+  }
 }
 
 test "no replica sleeps past a deadline, even if its clock jumps, and all end up with one log" (
