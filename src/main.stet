@@ -22,6 +22,7 @@ data Options {
   percentile: Percentile = 95,  // of recent delays, that a deadline allows for
   loss: LossPercent = 0,        // percent of packets that are lost
   sale: cli.File?,              // a real sale's record, to replay in place of --lots and --bids
+  last_call: Bool,              // close a lot only once every barn's bids on it have committed
   command: Command,
 } where 2 * down < replicas, "--down must leave a majority of --replicas, or nothing can commit"
 
@@ -54,6 +55,7 @@ fn Options.setup(self, delay: Span, jitter: Span, clock_error: Span) -> Setup {
     barns: @barns,
     percentile: @percentile,
     conditions: Conditions { delay, jitter, clock_error, loss: @loss },
+    has_last_call: @last_call,
   }
 }
 
@@ -67,7 +69,7 @@ fn output(options: Options, planned: sale.Sale) -> Text {
     :run(chosen) => {
       setup = options.setup(chosen.delay, chosen.jitter, chosen.clock_error)
       run = simulation.run(setup, planned)
-      if chosen.winners { return report.winners(planned, run) }
+      if chosen.winners { return report.winners(setup, planned, run) }
       summary = report.describe(setup, planned, run)
       if chosen.log { summary + "\n" + report.committed_order(run) } else { summary }
     }
@@ -76,7 +78,7 @@ fn output(options: Options, planned: sale.Sale) -> Text {
 }
 
 fn sweep(options: Options, chosen: SweepOptions, planned: sale.Sale) -> Text {
-  var comparison = report.Comparison()
+  var comparison = report.Comparison(options.last_call)
   for delay in chosen.delay {
     for jitter in chosen.jitter {
       for clock_error in chosen.clock_error {

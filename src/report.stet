@@ -8,13 +8,15 @@ import ./simulation { Run, Setup, Trip }
 import ./world { Conditions }
 
 pub fn describe(setup: Setup, sale: Sale, run: Run) -> Text {
-  [
+  var sections: List<Text> = [
     heading(setup),
-    "Winners\n" + winners(sale, run),
+    "Winners\n" + winners(setup, sale, run),
     "Slow path\n" + slow_path(run),
     "Time spent holding\n" + holding(run),
     "Gateways\n" + gateways(setup, run),
-  ].join("\n")
+  ]
+  if setup.has_last_call { sections.push("Last call\n" + last_call(run)) }
+  sections.join("\n")
 }
 
 fn heading(setup: Setup) -> Text {
@@ -26,9 +28,11 @@ fn heading(setup: Setup) -> Text {
 }
 
 // Each winner is the one that the ring was told of when the lot's closing entry committed.
-pub fn winners(sale: Sale, run: Run) -> Text {
+pub fn winners(setup: Setup, sale: Sale, run: Run) -> Text {
   var rows: List<List<Text>> = [["lot", "stock", "reserve", "price", "buyer", "missed the close"]]
-  var missed = List.filled(sale.catalog.size, 0)
+  if setup.has_last_call { rows[0].push("turned away") }
+  var missed = List.filled(sale.catalog.size, 0), turned_away = List.filled(sale.catalog.size, 0)
+  for refusal in run.turned_away { turned_away[refusal.bid.lot] += 1 }
   for placement in run.log {
     if placement.entry.command is :bid(bid) and placement.outcome is :after_close {
       missed[bid.lot] += 1
@@ -45,10 +49,19 @@ pub fn winners(sale: Sale, run: Run) -> Text {
       ("-", "not sold")
     }
 
-    rows.push(["{lot + 1}", listing.title, money(listing.reserve), price, buyer, "{missed[lot]}"])
+    var row: List<Text> = [
+      "{lot + 1}",
+      listing.title,
+      money(listing.reserve),
+      price,
+      buyer,
+      "{missed[lot]}",
+    ]
+    if setup.has_last_call { row.push("{turned_away[lot]}") }
+    rows.push(row)
   }
 
-  format_table(rows, [:right, :left, :right, :right, :left, :right])
+  format_table(rows, [:right, :left, :right, :right, :left, :right, :right])
 }
 
 fn describe_buyer(best: Best, run: Run) -> Text {
@@ -120,13 +133,31 @@ fn gateways(setup: Setup, run: Run) -> Text {
   format_table(rows, [:left, :right, :right, :right, :right])
 }
 
-// A table with a row for each run of a sweep.
-pub type Comparison { rows: List<List<Text>> }
+fn last_call(run: Run) -> Text {
+  summary = "{run.turned_away.size.with_noun("bid was", "bids were")} turned away.\n"
+    + "From a hammer until the ring learned the result: "
+    + "mean {mean(run.closes)}, longest {longest(run.closes)}.\n"
+  if run.turned_away.is_empty() { return summary }
 
-pub fn Comparison.new() -> Comparison { Comparison { rows: [] } }
+  var rows: List<List<Text>> = [["from", "turned away", "after the hammer"]]
+  for refusal in run.turned_away {
+    rows.push([
+      gateway_name(refusal.gateway),
+      describe_command(:bid(refusal.bid)),
+      milliseconds(refusal.after_hammer.micros()),
+    ])
+  }
+
+  format_table(rows, [:left, :left, :right]) + summary
+}
+
+// A table with a row for each run of a sweep.
+pub type Comparison { has_last_call: Bool, rows: List<List<Text>> = [] }
+
+pub fn Comparison.new(has_last_call: Bool = false) -> Comparison { Comparison { has_last_call } }
 
 pub fn Comparison.add(edit self, conditions: Conditions, run: Run) {
-  @rows.push([
+  var row: List<Text> = [
     "{conditions.delay}",
     "{conditions.jitter}",
     "{conditions.clock_error}",
@@ -136,14 +167,17 @@ pub fn Comparison.add(edit self, conditions: Conditions, run: Run) {
     "{run.log.count(placement => placement.outcome is :after_close)}",
     mean(run.holds.values().flat_map(holds => holds)),
     mean(run.trips.map(trip => trip.took)),
-  ])
+  ]
+  if @has_last_call { row.push(mean(run.closes)) }
+  @rows.push(row)
 }
 
 pub fn Comparison.describe(self) -> Text {
-  header: List<Text> = [
+  var header: List<Text> = [
     "delay", "jitter", "clock error", "quick", "slow", "restamped", "missed the close", "mean hold",
     "mean commit",
   ]
+  if @has_last_call { header.push("mean close") }
   format_table([header] + @rows, List.filled(header.size, unicode.Align.right))
 }
 
