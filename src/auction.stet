@@ -28,6 +28,8 @@ pub spec fn counts(order: [Command], at: Int, lot: Int, reserve: Int) -> Bool {
 
 pub spec fn closes(command: Command, lot: Int) -> Bool { command is :close(which) and which == lot }
 
+pub spec fn bids_on(command: Command, lot: Int) -> Bool { command is :bid(bid) and bid.lot == lot }
+
 // Whether `best` is the highest bid that counts, and the earliest of those. It's none if none does.
 pub spec fn is_highest(best: Best?, order: [Command], lot: Int, reserve: Int) -> Bool {
   some(top) = best else return every at in 0..order.size { not counts(order, at, lot, reserve) }

@@ -1,14 +1,14 @@
 // All of the nodes, and the packets between them. Its driver chooses what happens next and what
 // the node's clock reads, but can't forge a packet. So the claims here hold for every pattern of
 // delay, loss, duplication and clock error.
-import ./auction { Command, Dollars, is_highest }
+import ./auction { Bid, Command, Dollars, Lot, bids_on, closes, is_highest }
 import ./entry { Entry, History, breaks_sha256, digest_fixes_the_log, is_in_order }
 import ./estimator { Percentile }
 import ./follower { Follower }
-import ./gateway { Gateway, Receipt }
+import ./gateway { Gateway, Receipt, barn_has_answered }
 import ./leader { Leader }
 import ./messages {
-  Packet, Placement, Replica, ToGateway, Vote, entries_of, is_in, is_true_of, request_in,
+  Packet, Placement, Replica, ToGateway, Vote, entries_of, is_in, is_true_of, request_in, ring,
 }
 import ./quorum { quick_quorum }
 
@@ -25,6 +25,7 @@ pub type Cluster {
   pub readonly leader: Leader,
   pub readonly followers: List<Follower>,
   pub readonly gateways: List<Gateway>,
+  pub readonly has_last_call: Bool,
   pub readonly in_flight: Map<Ticket, Packet> = Map(),
   next_ticket: Ticket = 0,
 }
@@ -40,12 +41,29 @@ pub type Cluster {
   claim every sent in @leader.received { was_placed(sent, @gateways) }
   claim every at, follower in @followers { follower.number == at }
   claim every at, gateway in @gateways { gateway.number == at }
-  claim every method except [step, place] {
+  claim every method except [step, place, deliver] {
     @gateways.map(it => it.placed) == (old @gateways).map(it => it.placed)
   }
   // Every gateway knows how many replicas there are, and the reserves never change.
   claim every gateway in @gateways { gateway.follower_count == @followers.size }
   claim every method { @leader.auction.reserves == old @leader.auction.reserves }
+  // Every gateway knows how many barns there are, and whether they get a last call.
+  claim every gateway in @gateways {
+    gateway.barn_count == @gateways.size - 1 and gateway.has_last_call == @has_last_call
+  }
+  claim every method { @has_last_call == old @has_last_call }
+  // No gateway stops before a last call's hammer, and what each has heard from another is true.
+  claim every gateway in @gateways {
+    every lot in gateway.stopped { @has_last_call and was_called(lot, @gateways) }
+  }
+  claim every gateway in @gateways {
+    every message in gateway.heard { is_true_of_gateways(message, @gateways) }
+  }
+  // With a last call, no bid is ordered after its lot's closing entry.
+  claim if @has_last_call { no_bid_misses_its_close(@leader.log) }
+  claim every method except [step, place] {
+    every lot: Lot { was_called(lot, @gateways) == was_called(lot, old @gateways) }
+  }
   // The leader's log only grows, and no commit is taken back.
   claim every method { (old @leader.log).is_prefix_of(@leader.log) }
   claim every method {
@@ -57,6 +75,7 @@ pub type Cluster {
 spec fn Cluster.is_honest(self, packet: Packet) -> Bool {
   is_true_of(packet, @leader.log)
     and (if packet is :to_gateway(_, message) { is_true_of_followers(message, @followers) })
+    and (if packet is :to_gateway(_, message) { is_true_of_gateways(message, @gateways) })
     and if request_in(packet) is some(sent) { was_placed(sent, @gateways) }
 }
 
@@ -65,6 +84,27 @@ spec fn is_true_of_followers(message: ToGateway, followers: [Follower]) -> Bool 
     :released(vote) => followers.get(vote.follower) is some(voter) and voter.has_released(vote)
     :confirmed(vote) => followers.get(vote.follower) is some(voter) and voter.has_confirmed(vote)
     :measured(_, _) | :ordered(_) | :last_call(_) | :finished(_, _) => true
+  }
+}
+
+spec fn is_true_of_gateways(message: ToGateway, gateways: [Gateway]) -> Bool {
+  match message {
+    :last_call(lot) => was_called(lot, gateways)
+    :finished(barn, lot) => gateways.get(barn) is some(gateway) and gateway.has_finished(lot)
+    :measured(_, _) | :ordered(_) | :released(_) | :confirmed(_) => true
+  }
+}
+
+// Whether the hammer has fallen on this lot, and begun a last call.
+spec fn was_called(lot: Lot, gateways: [Gateway]) -> Bool {
+  gateways.get(ring) is some(gateway) and gateway.stopped.has(lot)
+}
+
+spec fn no_bid_misses_its_close(log: [Placement]) -> Bool {
+  every later in 0..log.size {
+    every earlier in 0..later {
+      if log[earlier].entry.command is :close(lot) { not bids_on(log[later].entry.command, lot) }
+    }
   }
 }
 
@@ -80,9 +120,11 @@ pub fn Cluster.new(
   has_last_call: Bool = false,
 ) -> Cluster {
   claim result.followers.size == follower_count and result.leader.auction.reserves == reserves
-  claim every gateway in result.gateways { gateway.placed.size == 0 }
+  claim every gateway in result.gateways { gateway.placed.size == 0 and gateway.stopped.size == 0 }
+  claim result.has_last_call == has_last_call
 
   Cluster {
+    has_last_call,
     leader: Leader(follower_count, reserves),
     followers: List.filled_by(follower_count, number => Follower(number)),
     gateways: List.filled_by(gateway_count, number => {
@@ -93,15 +135,20 @@ pub fn Cluster.new(
 
 // Has one node act, while its own clock reads `now`. Returns the packets that it sent.
 pub fn Cluster.step(edit self, input: Input, now: Moment) -> List<Ticket> {
-  // A request is placed only when the driver says, and with the command that it gives.
+  // A request is placed only when the driver says, and with the command that it gives. A last call
+  // can turn a bid away, and it puts off the closing entry.
   claim every at, gateway in @gateways {
-    if input is :place(chosen, command) and chosen == at {
-      gateway.placed.last() is some(sent)
-        and sent.command == command
-        and gateway.placed == (old @gateways)[at].placed + [sent]
+    if input is :place(chosen, command) and chosen == at and (old @gateways)[at].takes(command) {
+      gateway.placed_since((old @gateways)[at], command)
     } else {
-      gateway.placed == (old @gateways)[at].placed
+      gateway.placed_no_bid_since((old @gateways)[at])
     }
+  }
+
+  // A last call begins at the hammer, and at nothing else.
+  claim every lot: Lot {
+    was_called(lot, @gateways)
+      == (was_called(lot, old @gateways) or (@has_last_call and input == :place(ring, :close(lot))))
   }
 
   // Whatever the input, no replica releases an entry before this clock reading reaches its
@@ -139,6 +186,7 @@ fn Cluster.deliver(edit self, ticket: Ticket, now: Moment) -> List<Packet> {
 fn Cluster.release(edit self, replica: Replica, now: Moment) -> List<Packet> {
   claim every packet in result { @is_honest(packet) }
 
+  proof closes_follow_bids(self)
   match replica {
     :leader => @leader.release(now)
     :follower(follower) => @followers[follower].release(now)
@@ -361,4 +409,81 @@ pub proof fn winners_are_right(cluster: Cluster, gateway: Gateway) {
   }
 
   prove order == cluster.leader.auction.order
+}
+
+// By the time that a last call's closing entry is placed, every bid taken on its lot is in the log.
+proof fn close_follows_bid(cluster: Cluster, close: Entry, sent: Entry, lot: Lot) {
+  require cluster.has_last_call, was_placed(close, cluster.gateways), closes(close.command, lot)
+  require was_placed(sent, cluster.gateways), bids_on(sent.command, lot)
+
+  claim any placement in cluster.leader.log { placement.entry.carries(sent) }
+
+  spec gateway = cluster.gateways[sent.id.gateway]
+  prove cluster.gateways[close.id.gateway].may_close(lot)
+  if sent.id.gateway != ring {
+    barn_has_answered(cluster.gateways[ring], sent.id.gateway, lot)
+  }
+
+  prove gateway.has_finished(lot)
+  prove not gateway.is_pending(sent.id)
+  prove gateway.receipts.count(receipt => receipt.sent.id == sent.id) == 1
+  prove any receipt in gateway.receipts { receipt.sent.id == sent.id }
+  prove any receipt in gateway.receipts { receipt.sent == sent }
+  prove every receipt in gateway.receipts {
+    receipt.commit.placement.entry.carries(receipt.sent)
+  } by {
+    receipts_are_as_placed(cluster, gateway, receipt)
+  }
+}
+
+// So the leader can't be holding a bid whose lot's closing entry it has received.
+proof fn closes_follow_bids(cluster: Cluster) {
+  claim every close in cluster.leader.received {
+    every sent in cluster.leader.received {
+      if cluster.has_last_call and close.command is :close(lot) and bids_on(sent.command, lot) {
+        any placement in cluster.leader.log { placement.entry.id == sent.id }
+      }
+    }
+  } by {
+    if cluster.has_last_call and close.command is :close(lot) and bids_on(sent.command, lot) {
+      close_follows_bid(cluster, close, sent, lot)
+    }
+  }
+}
+
+// With a last call, every bid that any gateway has taken is ordered before its lot's closing entry.
+pub proof fn taken_bids_precede_the_close(
+  cluster: Cluster,
+  close: Placement,
+  gateway: Gateway,
+  sent: Entry,
+  lot: Lot,
+) {
+  require cluster.has_last_call, is_in(close, cluster.leader.log), closes(close.entry.command, lot)
+  require cluster.gateways.has(gateway), gateway.placed.has(sent), bids_on(sent.command, lot)
+
+  claim any at in 0..close.position { cluster.leader.log[at].entry.carries(sent) }
+
+  entries_are_as_placed(cluster)
+  close_follows_bid(
+    cluster,
+    cluster.gateways[close.entry.id.gateway].placed[close.entry.id.number],
+    sent,
+    lot,
+  )
+}
+
+// No gateway turns a bid away before its lot's hammer, and without a last call none ever does.
+pub proof fn bids_are_taken_until_the_hammer(cluster: Cluster, bid: Bid) {
+  require not cluster.has_last_call or not was_called(bid.lot, cluster.gateways)
+
+  claim every gateway in cluster.gateways { gateway.takes(:bid(bid)) }
+}
+
+// With a last call, a lot has at most one closing entry, and none before its hammer.
+pub proof fn lots_close_once(cluster: Cluster, one: Placement, other: Placement, lot: Lot) {
+  require cluster.has_last_call, is_in(one, cluster.leader.log), is_in(other, cluster.leader.log)
+  require closes(one.entry.command, lot), closes(other.entry.command, lot)
+
+  claim one == other and was_called(lot, cluster.gateways)
 }

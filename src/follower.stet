@@ -2,7 +2,10 @@
 // repaired by the leader. Its log is the confirmed entries, followed by the tentative ones.
 import ./entry { Entry, History, RequestId, add_appends, is_in_order, precedes }
 import ./hold { Hold }
-import ./messages { Packet, Placement, ToFollower, Vote, is_true_of, request_in, speaks_for_leader }
+import ./messages {
+  Packet, Placement, ToFollower, Vote, is_between_gateways, is_true_of, request_in,
+  speaks_for_leader,
+}
 
 pub type Follower {
   pub readonly number: Size,
@@ -69,7 +72,9 @@ pub spec fn Follower.may_send(self, packet: Packet) -> Bool {
   match packet {
     :to_gateway(_, :released(vote)) => @has_released(vote)
     :to_gateway(_, :confirmed(vote)) => @has_confirmed(vote)
-    else => not speaks_for_leader(packet) and request_in(packet) is none
+    else => not speaks_for_leader(packet)
+      and not is_between_gateways(packet)
+      and request_in(packet) is none
   }
 }
 

@@ -2,7 +2,7 @@
 // replica, and counts their replies until it commits.
 part last_call
 
-import ./auction { Command, Lot }
+import ./auction { Command, Lot, bids_on }
 import ./entry { Entry, RequestId, is_in_order }
 import ./estimator { Estimator, Percentile }
 import ./messages {
@@ -57,7 +57,10 @@ pub type Gateway {
   claim every number, entry in @placed { entry.id == RequestId { gateway: @number, number } }
   claim is_in_order(@placed)
   claim every method { @number == old @number }
-  claim every method except [submit] { @placed == old @placed }
+  claim every method {
+    @barn_count == old @barn_count and @has_last_call == old @has_last_call
+  }
+  claim every method except [place, submit] { @placed_no_bid_since(old self) }
   // Each request is pending until it has a receipt, and it never gets a second.
   claim every _, request in @pending { @has_placed(request.sent) }
   claim every receipt in @receipts { @has_placed(receipt.sent) }
@@ -73,16 +76,67 @@ pub type Gateway {
   claim every method except [receive] { @heard == old @heard }
   // A commit is never taken back.
   claim every method { (old @receipts).is_prefix_of(@receipts) }
+  // It knows how many bids each lot is waiting for, and never goes back to a lot that it's done
+  // with.
+  claim every lot: Lot {
+    (@uncommitted.get(lot) else 0) == @pending.values().count(it => bids_on(it.sent.command, lot))
+  }
+  claim every method {
+    every lot in old @stopped {
+      @stopped.has(lot) and if (old self).has_finished(lot) { @has_finished(lot) }
+    }
+  }
+  claim every method except [place, hammer, receive] { identical(@stopped, old @stopped) }
+  // The ring awaits each barn until it has answered. Only then does it close the lot, and only
+  // once.
+  claim every lot, barns in @awaited {
+    @has_last_call
+      and @number == ring
+      and @stopped.has(lot)
+      and every barn in 1..=@barn_count { barns.has(barn) or @heard.has(:finished(barn, lot)) }
+  }
+  claim every entry in @placed {
+    if @has_last_call and entry.command is :close(lot) { @may_close(lot) }
+  }
+  claim every later in 0..@placed.size {
+    if @has_last_call and @placed[later].command is :close(_) {
+      every earlier in 0..later { @placed[earlier].command != @placed[later].command }
+    }
+  }
 
 pub spec fn Gateway.has_placed(self, entry: Entry) -> Bool { @placed.get(entry.id.number) == entry }
 
 pub spec fn Gateway.is_pending(self, id: RequestId) -> Bool { @pending.has(id) }
 
-// Whether a packet speaks for no replica, and any request in it is one that was placed here.
+// Whether it has placed one request since `before`, with this command.
+pub spec fn Gateway.placed_since(self, before: Gateway, command: Command) -> Bool {
+  @placed.last() is some(sent) and sent.command == command and @placed == before.placed + [sent]
+}
+
+// Whether it has placed nothing since `before`, except perhaps the close that ends a last call.
+pub spec fn Gateway.placed_no_bid_since(self, before: Gateway) -> Bool {
+  @placed == before.placed
+    or (@has_last_call
+      and @placed.last() is some(sent)
+      and sent.command is :close(_)
+      and @placed == before.placed + [sent])
+}
+
+// Whether this command would become a request at once.
+pub spec fn Gateway.takes(self, command: Command) -> Bool {
+  match command {
+    :bid(bid) => not @stopped.has(bid.lot)
+    :close(_) => not @has_last_call
+  }
+}
+
+// Whether a packet speaks for no replica, and all that it says of this gateway is true.
 pub spec fn Gateway.may_send(self, packet: Packet) -> Bool {
   not speaks_for_leader(packet)
     and not is_vote(packet)
-    and if request_in(packet) is some(entry) { @has_placed(entry) }
+    and (if request_in(packet) is some(entry) { @has_placed(entry) })
+    and (if packet is :to_gateway(_, :last_call(lot)) { @number == ring and @stopped.has(lot) })
+    and if packet is :to_gateway(_, :finished(barn, lot)) { barn == @number and @has_finished(lot) }
 }
 
 // Whether everything that this gateway has from the leader is as it is in this log.
@@ -101,13 +155,30 @@ pub fn Gateway.new(
   has_last_call: Bool = false,
 ) -> Gateway {
   claim result.follows([]) and result.number == number
-  claim result.placed.size == 0 and result.heard.size == 0
+  claim result.placed.size == 0 and result.heard.size == 0 and result.stopped.size == 0
 
   Gateway { number, follower_count, barn_count, has_last_call, estimator: Estimator(percentile) }
 }
 
 // Takes a bid or turns it away. A closing command is the hammer.
 pub fn Gateway.place(edit self, command: Command, now: Moment) -> List<Packet> {
+  claim every packet in result { @may_send(packet) }
+  claim if (old self).takes(command) {
+    @placed_since(old self, command)
+  } else {
+    @placed_no_bid_since(old self)
+  }
+
+  // Only a last call's hammer stops it here.
+  claim every lot: Lot {
+    @stopped.has(lot) == ((old @stopped).has(lot) or (@has_last_call and command == :close(lot)))
+  }
+
+  // A bid that's turned away leaves no trace.
+  claim if command is :bid(bid) and (old @stopped).has(bid.lot) {
+    result.is_empty() and identical(self, old self)
+  }
+
   match command {
     :bid(bid) if @stopped.has(bid.lot) => []
     :close(lot) if @has_last_call => @hammer(lot, now)
@@ -116,6 +187,11 @@ pub fn Gateway.place(edit self, command: Command, now: Moment) -> List<Packet> {
 }
 
 fn Gateway.submit(edit self, command: Command, now: Moment) -> List<Packet> {
+  proved require @takes(command)
+    or (command is :close(lot)
+      and @may_close(lot)
+      and every entry in @placed { entry.command != command })
+
   claim every packet in result { @may_send(packet) }
 
   // The command is stamped for the future, and sent to every replica.
@@ -144,6 +220,12 @@ pub fn Gateway.receive(edit self, message: ToGateway, now: Moment) -> List<Packe
   }
 
   claim @heard == old @heard + [message]
+  claim every packet in result { @may_send(packet) }
+
+  // It stops when it's called, and no other message stops it.
+  claim every lot: Lot {
+    @stopped.has(lot) == ((old @stopped).has(lot) or message == :last_call(lot))
+  }
 
   @heard = proof_only(@heard + [message])
 
@@ -176,6 +258,11 @@ pub fn Gateway.receive(edit self, message: ToGateway, now: Moment) -> List<Packe
 }
 
 fn Gateway.commit_if_ready(edit self, id: RequestId, now: Moment) -> List<Packet> {
+  claim every packet in result { @may_send(packet) }
+  claim every log: List<Placement> {
+    if (old self).follows(log) { @follows(log) }
+  }
+
   request = @pending[id]
   commit = request.tally.commit() else return []
   sent = request.sent

@@ -2,9 +2,30 @@
 // bids on it, and all that they took have committed. None of this goes by a clock.
 part of gateway
 
+// Whether it has stopped taking bids on the lot, and all that it took have committed.
+pub spec fn Gateway.has_finished(self, lot: Lot) -> Bool {
+  @stopped.has(lot) and every _, request in @pending { not bids_on(request.sent.command, lot) }
+}
+
+// Whether this is the ring, and it knows that every gateway has finished with the lot.
+pub spec fn Gateway.may_close(self, lot: Lot) -> Bool {
+  @number == ring
+    and @has_finished(lot)
+    and not @awaited.has(lot)
+    and every barn in 1..=@barn_count { @heard.has(:finished(barn, lot)) }
+}
+
+pub proof fn barn_has_answered(gateway: Gateway, barn: Size, lot: Lot) {
+  require gateway.may_close(lot), 1 <= barn <= gateway.barn_count
+
+  claim gateway.heard.has(:finished(barn, lot))
+}
+
 // The ring stops taking bids on the lot, and calls every barn.
 fn Gateway.hammer(edit self, lot: Lot, now: Moment) -> List<Packet> {
   require @has_last_call and @number == ring
+
+  claim every packet in result { @may_send(packet) }
 
   if not @stopped.add(lot) { return [] }
   barns = Set.of(List.filled_by(@barn_count, at => Size(at + 1)))
@@ -20,6 +41,8 @@ fn call(barns: Set<Size>, lot: Lot) -> List<Packet> {
 // Once this gateway has stopped and its bids have committed, a barn tells the ring. The ring
 // places the closing entry, if every barn has told it so.
 fn Gateway.wrap_up(edit self, lot: Lot, now: Moment) -> List<Packet> {
+  claim every packet in result { @may_send(packet) }
+
   if not @stopped.has(lot) or (@uncommitted.get(lot) else 0) > 0 { return [] }
   if @number != ring { return [:to_gateway(ring, :finished(@number, lot))] }
   if @awaited.get(lot)?.size != 0 { return [] }

@@ -3,7 +3,9 @@
 import ./auction { Auction, Dollars, is_highest }
 import ./entry { Entry, History, Rank, RequestId, add_appends, is_in_order }
 import ./hold { Hold }
-import ./messages { Packet, Placement, ToLeader, entries_of, is_true_of, is_vote, request_in }
+import ./messages {
+  Packet, Placement, ToLeader, entries_of, is_between_gateways, is_true_of, is_vote, request_in,
+}
 
 type Status = held(Rank) | placed(position: Size)
 
@@ -57,7 +59,10 @@ pub spec fn Leader.has_received(self, entry: Entry) -> Bool {
 
 // Whether a packet speaks only for the leader, and is true of its log.
 pub spec fn Leader.may_send(self, packet: Packet) -> Bool {
-  is_true_of(packet, @log) and not is_vote(packet) and request_in(packet) is none
+  is_true_of(packet, @log)
+    and not is_vote(packet)
+    and not is_between_gateways(packet)
+    and request_in(packet) is none
 }
 
 pub fn Leader.new(follower_count: Size, reserves: [Dollars]) -> Leader {

@@ -60,6 +60,11 @@ pub spec fn is_vote(packet: Packet) -> Bool {
   packet is :to_gateway(_, :released(_) | :confirmed(_))
 }
 
+// Only these packets say how far a last call has got, and only gateways send them.
+pub spec fn is_between_gateways(packet: Packet) -> Bool {
+  packet is :to_gateway(_, :last_call(_) | :finished(_, _))
+}
+
 // The request that a packet carries from a gateway to a replica.
 pub spec fn request_in(packet: Packet) -> Entry? {
   if packet is :to_leader(:submit(entry)) | :to_follower(_, :submit(entry)) { entry } else { none }
