@@ -419,16 +419,14 @@ proof fn close_follows_bid(cluster: Cluster, close: Entry, sent: Entry, lot: Lot
   claim any placement in cluster.leader.log { placement.entry.carries(sent) }
 
   spec gateway = cluster.gateways[sent.id.gateway]
-  prove cluster.gateways[close.id.gateway].may_close(lot)
   if sent.id.gateway != ring {
     barn_has_answered(cluster.gateways[ring], sent.id.gateway, lot)
   }
 
+  // Its gateway has finished with the lot, so the bid has a receipt, and that's from the log.
   prove gateway.has_finished(lot)
   prove not gateway.is_pending(sent.id)
-  prove gateway.receipts.count(receipt => receipt.sent.id == sent.id) == 1
   prove any receipt in gateway.receipts { receipt.sent.id == sent.id }
-  prove any receipt in gateway.receipts { receipt.sent == sent }
   prove every receipt in gateway.receipts {
     receipt.commit.placement.entry.carries(receipt.sent)
   } by {

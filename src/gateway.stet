@@ -163,6 +163,10 @@ pub fn Gateway.new(
 // Takes a bid or turns it away. A closing command is the hammer.
 pub fn Gateway.place(edit self, command: Command, now: Moment) -> List<Packet> {
   claim every packet in result { @may_send(packet) }
+  claim every log: List<Placement> {
+    if (old self).follows(log) { @follows(log) }
+  }
+
   claim if (old self).takes(command) {
     @placed_since(old self, command)
   } else {
