@@ -45,7 +45,7 @@ pub type Gateway {
   pub readonly receipts: List<Receipt> = [],
   uncommitted: Map<Lot, Size> = Map(),  // How many of the pending requests are bids on each lot.
   pub readonly stopped: Set<Lot> = Set(),  // A last call has ended its bidding on these lots.
-  awaited: Map<Lot, Set<Size>> = Map(),  // For each lot that the ring has yet to close, the barns.
+  awaited: Map<Lot, Set<Size>> = Map(),  // The barns yet to answer each unfinished last call.
   pub readonly placed: ProofOnly<List<Entry>> = proof_only([]),  // Each request, as it was stamped.
   pub readonly heard: ProofOnly<List<ToGateway>> = proof_only([]),
 }
@@ -160,7 +160,8 @@ pub fn Gateway.new(
   Gateway { number, follower_count, barn_count, has_last_call, estimator: Estimator(percentile) }
 }
 
-// Takes a bid or turns it away. A closing command is the hammer.
+// Takes a bid or turns it away. With a last call, a closing command is the hammer, which only the
+// ring has.
 pub fn Gateway.place(edit self, command: Command, now: Moment) -> List<Packet> {
   claim every packet in result { @may_send(packet) }
   claim every log: List<Placement> {

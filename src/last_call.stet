@@ -45,7 +45,8 @@ fn Gateway.wrap_up(edit self, lot: Lot, now: Moment) -> List<Packet> {
 
   if not @stopped.has(lot) or (@uncommitted.get(lot) else 0) > 0 { return [] }
   if @number != ring { return [:to_gateway(ring, :finished(@number, lot))] }
-  if @awaited.get(lot)?.size != 0 { return [] }
+  barns = @awaited.get(lot) else return []  // It has closed the lot already.
+  if not barns.is_empty() { return [] }
   @awaited.swap_remove(lot)
   @submit(:close(lot), now)
 }
