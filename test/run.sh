@@ -21,6 +21,24 @@ expect_line '^186 of 186 took the slow path'
 "$PROGRAM" run --delay 1h --jitter 1h --clock-error 1h > out
 expect_line '^leader +186 '
 
+# A last call gets through the worst network, and no bid misses the close.
+"$PROGRAM" run --last-call --replicas 9 --down 4 --loss 90 --winners > out
+[ "$(grep -cE ' 0 +0$' out)" -eq 6 ]
+
+# A sale of the full 12 hours, whose 20,000 lots are all in their last calls at once. Each has a bid
+# that barn 3 takes after the hammer, and one that the ring turns away.
+awk 'BEGIN {
+  for (lot = 1; lot <= 20000; lot++) print "lot 1000000000 Ewe " lot
+  for (lot = 1; lot <= 20000; lot++) {
+    print "12h hammer " lot
+    print "12h bid " lot " ring 1 1000000000"
+    print "12h bid " lot " 3 1000000000 1000000000"
+  }
+}' > sale.txt
+"$PROGRAM" run --sale sale.txt --last-call > out
+[ "$(grep -cE 'paddle 1000000000, barn 3 +0 +1$' out)" -eq 20000 ]
+expect_line '^20,?000 bids were turned away'
+
 # By default, a sweep has a header and 24 rows.
 "$PROGRAM" sweep > out
 [ "$(wc -l < out)" -eq 25 ]
