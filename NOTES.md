@@ -1,7 +1,9 @@
 # Notes
 
 ## Open questions
-None.
+- Is it right that a barn holds back word of its signoff until all of its bids have committed? The
+  ticket doesn't say when the word leaves. If it left at once, a close could overtake a bid that the
+  barn had just taken, against rule 7, or else would have to wait for the barn, against rule 9.
 
 ## Rules that must always hold
 1. Once my bid is committed, its place in the order never changes and nobody else is given that
@@ -17,6 +19,10 @@ None.
 7. With a last call, every bid that a gateway takes is ordered before its lot's closing entry,
    whatever the delay, loss and clocks. So no bid placed before the hammer misses the close.
 8. While the leader and a majority are up, every lot closes, once.
+9. Once the ring has word that a barn has signed off, it doesn't call that barn, and no lot's close
+   waits for it.
+10. A signoff changes nothing without a last call, and a sale with no signoff prints what it did
+    before there were any.
 
 ## Other rules
 - The leader is fixed and stays up. Followers may be down.
@@ -48,7 +54,12 @@ None.
 - `--lots` times `--bids` has no limit, and nor has a sale file's size, so a sale that's too large
   runs out of memory.
 - A barn answers a last call once its own bids on that lot have committed, and again whenever it's
-  called after that. At each tick, the ring calls every barn whose answer it still lacks.
+  called after that. At each tick, the ring calls every barn that has neither answered nor
+  sent word of a signoff.
+- A barn that has signed off still sends its bids again until they commit, and answers any call that
+  reaches it. Then it sends word, and repeats that at each tick in place of its probes, since the
+  ring doesn't reply.
+- If word of a signoff lets several lots close at once, they close in the order of their hammers.
 - In a sale file, any run of spaces or tabs parts two words, and those at either end of a line are
   ignored, even before a #. A number is digits alone. A lot needs a title, in UTF-8.
 - A sale file with no lots is refused without a line number.
