@@ -16,6 +16,7 @@ pub type Ticket = Size  // Names a packet that's in flight.
 
 pub type Input =
   | place(gateway: Size, command: Command)
+  | sign_off(barn: Size)
   | deliver(Ticket)  // The packet stays in flight until it's discarded, so it can arrive again.
   | release(Replica)
   | tick_gateway(Size)
@@ -83,7 +84,7 @@ spec fn is_true_of_followers(message: ToGateway, followers: [Follower]) -> Bool 
   match message {
     :released(vote) => followers.get(vote.follower) is some(voter) and voter.has_released(vote)
     :confirmed(vote) => followers.get(vote.follower) is some(voter) and voter.has_confirmed(vote)
-    :measured(_, _) | :ordered(_) | :last_call(_) | :finished(_, _) => true
+    :measured(_, _) | :ordered(_) | :last_call(_) | :finished(_, _) | :signed_off(_) => true
   }
 }
 
@@ -91,6 +92,7 @@ spec fn is_true_of_gateways(message: ToGateway, gateways: [Gateway]) -> Bool {
   match message {
     :last_call(lot) => was_called(lot, gateways)
     :finished(barn, lot) => gateways.get(barn) is some(gateway) and gateway.has_finished(lot)
+    :signed_off(barn) => gateways.get(barn) is some(gateway) and gateway.has_left()
     :measured(_, _) | :ordered(_) | :released(_) | :confirmed(_) => true
   }
 }
@@ -158,6 +160,7 @@ pub fn Cluster.step(edit self, input: Input, now: Moment) -> List<Ticket> {
 
   packets = match input {
     :place(gateway, command) => @place(gateway, command, now)
+    :sign_off(barn) => @sign_off(barn)
     :deliver(ticket) => @deliver(ticket, now)
     :release(replica) => @release(replica, now)
     :tick_gateway(gateway) => @tick_gateway(gateway, now)
@@ -171,6 +174,12 @@ fn Cluster.place(edit self, gateway: Size, command: Command, now: Moment) -> Lis
   claim every packet in result { @is_honest(packet) }
 
   @gateways[gateway].place(command, now)
+}
+
+fn Cluster.sign_off(edit self, barn: Size) -> List<Packet> {
+  claim every packet in result { @is_honest(packet) }
+
+  @gateways[barn].sign_off()
 }
 
 fn Cluster.deliver(edit self, ticket: Ticket, now: Moment) -> List<Packet> {

@@ -153,23 +153,29 @@ test "the adversary reaches quick commits, and each kind of slow one" {
 }
 
 // Returns how many lots closed before the network healed, and how many bids were turned away.
-fn run_last_calls(seed: Int, shape: Shape) -> (Int, Int) {
+// Each barn in `signoffs` signs off at the step that it gives.
+fn run_last_calls(seed: Int, shape: Shape, signoffs: Map<Size, Int> = Map()) -> (Int, Int) {
   var rng = random.new(seed), cluster = Cluster(shape.replicas - 1, 3, 95, reserves, true)
   var taken: List<List<Command>> = [[], [], []], hammered = Set<Size>(), turned_away = 0
   clock_error = rng.choice([0, 5, 500]) else panic("there are choices")
   for ms in 0..1500 {
+    for barn, at in signoffs {
+      if at == ms { _ = cluster.step(:sign_off(barn), at_ms(ms)) }
+    }
+
     now = Moment.from_ms(ms + rng.between(-clock_error, clock_error))
     (gateway, command) = meddle(edit cluster, edit rng, now) else continue
+    has_signed_off = signoffs.get(gateway) is some(at) and at <= ms
     match command {
       :close(lot) => {
         hammered.add(lot)
         _ = cluster.step(:place(ring, command), now)
       }
       :bid(bid) => if cluster.step(:place(gateway, command), now).is_empty() {
-        expect hammered.has(bid.lot)
+        expect hammered.has(bid.lot) or has_signed_off
         turned_away += 1
       } else {
-        expect not (gateway == ring and hammered.has(bid.lot))
+        expect not (gateway == ring and hammered.has(bid.lot)) and not has_signed_off
         taken[gateway].push(command)
       }
     }
@@ -202,6 +208,20 @@ test "with a last call, each lot closes once, after every bid that was taken on 
   shape: Shape,
 ) {
   _ = run_last_calls(seed, shape)
+}
+
+type Step = Int where 0 <= it < 1500
+
+test "whenever the barns sign off, each lot still closes once, after every bid that was taken" (
+  seed: Int,
+  shape: Shape,
+  first: Step,
+  second: Step?,
+) {
+  var signoffs = Map<Size, Int>()
+  signoffs[1] = first
+  if second is some(at) { signoffs[2] = at }
+  _ = run_last_calls(seed, shape, signoffs)
 }
 
 test "the adversary reaches closes that follow a last call, and bids that are turned away" {

@@ -46,6 +46,8 @@ pub type Gateway {
   uncommitted: Map<Lot, Size> = Map(),  // How many of the pending requests are bids on each lot.
   pub readonly stopped: Set<Lot> = Set(),  // A last call has ended its bidding on these lots.
   awaited: Map<Lot, Set<Size>> = Map(),  // The barns yet to answer each unfinished last call.
+  pub readonly has_signed_off: Bool = false,  // This barn takes no more bids.
+  gone: Set<Size> = Set(),  // The ring has word that these barns have signed off.
   pub readonly placed: ProofOnly<List<Entry>> = proof_only([]),  // Each request, as it was stamped.
   pub readonly heard: ProofOnly<List<ToGateway>> = proof_only([]),
 }
@@ -185,7 +187,7 @@ pub fn Gateway.place(edit self, command: Command, now: Moment) -> List<Packet> {
   }
 
   match command {
-    :bid(bid) if @stopped.has(bid.lot) => []
+    :bid(bid) if @has_signed_off or @stopped.has(bid.lot) => []
     :close(lot) if @has_last_call => @hammer(lot, now)
     else => @submit(command, now)
   }
@@ -257,6 +259,7 @@ pub fn Gateway.receive(edit self, message: ToGateway, now: Moment) -> List<Packe
       barns.swap_remove(barn)
       return @wrap_up(lot, now)
     }
+    :signed_off(barn) => return @excuse(barn, now)
   }
 
   []
@@ -275,15 +278,16 @@ fn Gateway.commit_if_ready(edit self, id: RequestId, now: Moment) -> List<Packet
   _ = @pending.swap_remove(id)
   :bid(bid) = sent.command else return []
   @uncommitted[bid.lot] -= 1
-  @wrap_up(bid.lot, now)
+  @wrap_up(bid.lot, now) + @word_of_signoff()
 }
 
 // Probes the replicas, repeats unanswered last calls, and sends overdue requests again. Those keep
 // their deadlines, so a replica sees one entry for each request, and only the leader can give it
-// another.
+// another. A barn that has left only says so again, in case that was lost.
 pub fn Gateway.tick(edit self, now: Moment) -> List<Packet> {
   claim every packet in result { @may_send(packet) }
 
+  if @has_left() { return @word_of_signoff() }
   probe = Probe { gateway: @number, sent: now }
   var packets: List<Packet> = [:to_leader(:probe(probe))]
   for follower in 0..@follower_count { packets.push(:to_follower(follower, :probe(probe))) }

@@ -126,3 +126,50 @@ test "with no barns and no bids to wait for, the hammer closes a lot at once" {
   var gateway = Gateway(ring, 2, 95, barn_count: 0, has_last_call: true)
   expect gateway.place(:close(0), at_ms(0)) is [:to_leader(:submit(_)), _, _]
 }
+
+fn word_from(barn: Size) -> List<Packet> { [:to_gateway(ring, :signed_off(barn))] }
+
+// The commands that these packets take to the leader.
+fn requests(packets: [Packet]) -> List<Command> {
+  packets.filter_map(it => if it is :to_leader(:submit(entry)) { entry.command } else { none })
+}
+
+test "a barn that signs off takes no more bids, and sends word at once and at each tick" {
+  var barn = Gateway(2, 2, 95, barn_count: 2, has_last_call: true)
+  expect barn.sign_off() == word_from(2)
+  expect barn.place(bid_on(0), at_ms(0)).is_empty()
+  for _ in 0..10 { expect barn.tick(at_ms(0)) == word_from(2) }
+}
+
+test "a barn sends no word until its bids on every lot have committed, and carries on till then" {
+  var barn = Gateway(2, 2, 95, barn_count: 2, has_last_call: true)
+  [one, other] = [0, 1].map(lot => barn.place(bid_on(lot), at_ms(0))) else panic("two")
+  expect barn.sign_off().is_empty()
+  expect barn.commit(one).is_empty()
+  expect barn.receive(:last_call(0), at_ms(0)) == [:to_gateway(ring, :finished(2, 0))]
+  for _ in 1..patience { expect barn.tick(at_ms(0)).size == 3 }
+  expect barn.tick(at_ms(0))[3..] == other
+  expect barn.commit(other) == word_from(2)
+}
+
+test "once it has word, the ring neither calls a barn nor waits for it" {
+  var gateway = Gateway(ring, 2, 95, barn_count: 3, has_last_call: true)
+  gateway.hear(:signed_off(2))
+  expect gateway.place(:close(0), at_ms(0)) == calls([1, 3])
+  gateway.hear(:signed_off(1))
+  expect gateway.tick(at_ms(0))[3..] == calls([3])
+  expect requests(gateway.receive(:finished(3, 0), at_ms(0))) == [:close(0)]
+}
+
+test "one word closes every lot that waited only for that barn, in the order of their hammers" {
+  var gateway = Gateway(ring, 2, 95, barn_count: 1, has_last_call: true)
+  bid = gateway.place(bid_on(4), at_ms(0))
+  for lot in [0, 3, 4, 1, 2] { _ = gateway.place(:close(lot), at_ms(0)) }
+  expect requests(gateway.receive(:finished(1, 0), at_ms(0))) == [:close(0)]
+  expect requests(gateway.receive(:signed_off(1), at_ms(0))) == [:close(3), :close(1), :close(2)]
+  gateway.hear(:signed_off(1))
+
+  // With no barn left, the ring waits only for its own bids.
+  expect requests(gateway.commit(bid)) == [:close(4)]
+  expect requests(gateway.place(:close(5), at_ms(0))) == [:close(5)]
+}

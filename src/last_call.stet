@@ -21,14 +21,14 @@ pub proof fn barn_has_answered(gateway: Gateway, barn: Size, lot: Lot) {
   claim gateway.heard.has(:finished(barn, lot))
 }
 
-// The ring stops taking bids on the lot, and calls every barn.
+// The ring stops taking bids on the lot, and calls every barn that's still there.
 fn Gateway.hammer(edit self, lot: Lot, now: Moment) -> List<Packet> {
   require @has_last_call and @number == ring
 
   claim every packet in result { @may_send(packet) }
 
   if not @stopped.add(lot) { return [] }
-  barns = Set.of(List.filled_by(@barn_count, at => Size(at + 1)))
+  barns = Set.of(List.filled_by(@barn_count, at => Size(at + 1)).filter(it => not @gone.has(it)))
   calls = call(barns, lot)
   @awaited[lot] = barns
   calls + @wrap_up(lot, now)
@@ -39,7 +39,7 @@ fn call(barns: Set<Size>, lot: Lot) -> List<Packet> {
 }
 
 // Once this gateway has stopped and its bids have committed, a barn tells the ring. The ring
-// places the closing entry, if every barn has told it so.
+// places the closing entry, if every barn has told it so or has signed off.
 fn Gateway.wrap_up(edit self, lot: Lot, now: Moment) -> List<Packet> {
   claim every packet in result { @may_send(packet) }
 
@@ -49,4 +49,31 @@ fn Gateway.wrap_up(edit self, lot: Lot, now: Moment) -> List<Packet> {
   if not barns.is_empty() { return [] }
   @awaited.swap_remove(lot)
   @submit(:close(lot), now)
+}
+
+// A barn stops taking bids for the day. Without a last call nobody waits for it, so nothing
+// changes.
+pub fn Gateway.sign_off(edit self) -> List<Packet> {
+  require @number != ring
+
+  if not @has_last_call { return [] }
+  @has_signed_off = true
+  @word_of_signoff()
+}
+
+// A barn stays until its bids have committed. Once the ring has word it closes lots without asking,
+// and a closing entry could overtake a bid that was still on its way.
+pub fn Gateway.has_left(self) -> Bool { @has_signed_off and @pending.is_empty() }
+
+fn Gateway.word_of_signoff(self) -> List<Packet> {
+  if @has_left() { [:to_gateway(ring, :signed_off(@number))] } else { [] }
+}
+
+// The ring stops waiting for a barn. The lots that this frees close in the order of their hammers.
+fn Gateway.excuse(edit self, barn: Size, now: Moment) -> List<Packet> {
+  if not @gone.add(barn) { return [] }
+  for _, edit barns in @awaited { barns.swap_remove(barn) }
+  var packets = List<Packet>()
+  for lot in @stopped.keys() { packets.append(@wrap_up(lot, now)) }
+  packets
 }

@@ -30,6 +30,7 @@ pub type ToGateway =
   | confirmed(Vote)  // The follower has this history from the leader.
   | last_call(Lot)  // The hammer has fallen, so a barn must stop taking bids on this lot.
   | finished(barn: Size, lot: Lot)  // The barn has stopped, and all that it took has committed.
+  | signed_off(barn: Size)  // The barn has finished with every lot, for good.
 
 pub type Packet = to_leader(ToLeader) | to_follower(Size, ToFollower) | to_gateway(Size, ToGateway)
 
@@ -62,7 +63,7 @@ pub spec fn is_vote(packet: Packet) -> Bool {
 
 // Only these packets say how far a last call has got, and only gateways send them.
 pub spec fn is_between_gateways(packet: Packet) -> Bool {
-  packet is :to_gateway(_, :last_call(_) | :finished(_, _))
+  packet is :to_gateway(_, :last_call(_) | :finished(_, _) | :signed_off(_))
 }
 
 // The request that a packet carries from a gateway to a replica.
