@@ -6,10 +6,17 @@ import ./messages { ring }
 
 pub data Listing { title: Text, reserve: Dollars }
 
+// Only a barn signs off, and that never enters the order.
+pub type Deed = place(Command) | sign_off
+
 // `after` is the true time since the sale opened.
-pub data Action { after: Duration, gateway: Size, command: Command }
+pub data Action { after: Duration, gateway: Size, deed: Deed }
 
 pub data Sale { catalog: List<Listing>, actions: List<Action> }
+
+pub fn Sale.commands(self) -> List<Command> {
+  @actions.filter_map(action => if action.deed is :place(command) { command } else { none })
+}
 
 const livestock: List<Text> = [
   "Angus steer", "Hereford heifer", "Jersey cow", "Suffolk ram", "Charolais bull", "Boer goats",
@@ -32,11 +39,12 @@ pub fn generate(seed: Int, lots: Size, bids_per_lot: Size, barns: Size) -> Sale 
       gateway = rng.between(0, barns)
       paddle = (gateway + 1) * 100 + rng.between(1, paddles_per_gateway)
       dollars = (reserve * 80 / 100 + climb * count / bids_per_lot + rng.below(40)).round_up(5)
-      sale.actions.push(Action { after, gateway, command: :bid(Bid { lot, paddle, dollars }) })
+      bid = Bid { lot, paddle, dollars }
+      sale.actions.push(Action { after, gateway, deed: :place(:bid(bid)) })
     }
 
     after += pause_between_bids(edit rng)
-    sale.actions.push(Action { after, gateway: ring, command: :close(lot) })
+    sale.actions.push(Action { after, gateway: ring, deed: :place(:close(lot)) })
     after += pause_between_lots
   }
 
@@ -53,9 +61,9 @@ test "each lot has its bids, and then the ring closes it" (seed: Int) {
   for at, action in sale.actions {
     lot = at / (bids + 1)
     if at % (bids + 1) == bids {
-      expect action.command == :close(lot) and action.gateway == ring
+      expect action.deed == :place(:close(lot)) and action.gateway == ring
     } else {
-      expect action.command is :bid(bid) and bid.lot == lot and action.gateway <= barns
+      expect action.deed is :place(:bid(bid)) and bid.lot == lot and action.gateway <= barns
     }
   }
 }

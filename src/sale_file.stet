@@ -78,7 +78,7 @@ fn Reader.read_line(edit self, line: [u8], number: Size) {
 fn Reader.add_action(edit self, time: Str, gateway: Size, command: Command) {
   after = parse_time(time) else fail Problem.bad_time
   if @sale.actions.last() is some(last) and after < last.after { fail Problem.time_goes_back }
-  @sale.actions.push(Action { after, gateway, command })
+  @sale.actions.push(Action { after, gateway, deed: :place(command) })
 }
 
 fn Reader.lot(self, word: Str) -> Lot {

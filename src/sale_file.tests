@@ -1,11 +1,11 @@
 import ./sale
 
 fn bid_at(after: Duration, lot: Lot, gateway: Size, paddle: Size, dollars: Int) -> Action {
-  Action { after, gateway, command: :bid(Bid { lot, paddle, dollars }) }
+  Action { after, gateway, deed: :place(:bid(Bid { lot, paddle, dollars })) }
 }
 
 fn hammer_at(after: Duration, lot: Lot) -> Action {
-  Action { after, gateway: ring, command: :close(lot) }
+  Action { after, gateway: ring, deed: :place(:close(lot)) }
 }
 
 test "lots may overlap, bids may follow the hammer, and each limit can be reached" {
@@ -44,9 +44,10 @@ test "a made-up sale that's written down reads back the same" (seed: Int) {
   for listing in planned.catalog { text.add("lot {listing.reserve} {listing.title}\n") }
   for action in planned.actions {
     from = if action.gateway == ring { "ring" } else { "{action.gateway}" }
-    text.add(match action.command {
-      :bid(bid) => "{action.after} bid {bid.lot + 1} {from} {bid.paddle} {bid.dollars}\n"
-      :close(lot) => "{action.after} hammer {lot + 1}\n"
+    text.add(match action.deed {
+      :place(:bid(bid)) => "{action.after} bid {bid.lot + 1} {from} {bid.paddle} {bid.dollars}\n"
+      :place(:close(lot)) => "{action.after} hammer {lot + 1}\n"
+      :sign_off => panic("a made-up sale has no signoffs")
     })
   }
 

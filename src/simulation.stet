@@ -1,6 +1,6 @@
 // Runs a sale on a cluster in simulated time, and measures it by the true clock, which no node
 // sees.
-import ./auction { Bid, Lot }
+import ./auction { Bid, Command, Lot }
 import ./cluster { Cluster, Input, Ticket }
 import ./entry { RequestId }
 import ./estimator { Percentile }
@@ -58,11 +58,12 @@ type Simulation {
   closes: List<Duration> = [],
 }
 
-// Runs until every action has committed or been turned away, and every live follower has the
-// leader's whole log.
+// Runs until every command has committed or been turned away, and every live follower has the
+// leader's whole log. A signoff that's later than that can't change anything.
 pub fn run(setup: Setup, sale: Sale) -> Run {
   var simulation = Simulation(setup, sale)
-  while not simulation.has_settled(sale.actions.size) { simulation.advance() }
+  commands = sale.commands().size
+  while not simulation.has_settled(commands) { simulation.advance() }
   Run {
     log: simulation.cluster.leader.log,
     trips: simulation.trips.sorted_by(trip => trip.receipt.commit.placement.position),
@@ -106,8 +107,8 @@ fn Setup.live_replicas(self) -> List<Replica> {
   [Replica.leader] + List.filled_by(@live_followers(), follower => Replica.follower(follower))
 }
 
-fn Simulation.has_settled(self, actions: Size) -> Bool {
-  requests = actions - @turned_away.size
+fn Simulation.has_settled(self, commands: Size) -> Bool {
+  requests = commands - @turned_away.size
   @trips.size == requests
     and @cluster.followers[..@setup.live_followers()].all(it => it.confirmed.size == requests)
 }
@@ -130,7 +131,13 @@ fn Simulation.advance(edit self) {
 }
 
 fn Simulation.act(edit self, action: Action) {
-  Action { gateway, command, .. } = action
+  match action.deed {
+    :place(command) => @place(action.gateway, command)
+    :sign_off => @step(:gateway(action.gateway), :sign_off(action.gateway))
+  }
+}
+
+fn Simulation.place(edit self, gateway: Size, command: Command) {
   has_departed = @step_gateway(gateway, :place(gateway, command))
   match command {
     :bid(bid) => if not has_departed {
@@ -141,14 +148,17 @@ fn Simulation.act(edit self, action: Action) {
 }
 
 // Returns whether the gateway placed a request. After a last call, a message can make the ring do
-// so.
+// so, and word of a signoff can make it place several.
 fn Simulation.step_gateway(edit self, gateway: Size, input: Input) -> Bool {
-  number = @cluster.gateways[gateway].request_count
+  before = @cluster.gateways[gateway].request_count
   @step(:gateway(gateway), input)
-  if @cluster.gateways[gateway].request_count == number { return false }
-  clock = @world.clock(:gateway(gateway), @now)
-  @departures[RequestId { gateway, number }] = Departure { true_time: @now, clock }
-  true
+  after = @cluster.gateways[gateway].request_count
+  for number in before..after {
+    clock = @world.clock(:gateway(gateway), @now)
+    @departures[RequestId { gateway, number }] = Departure { true_time: @now, clock }
+  }
+
+  after > before
 }
 
 fn Simulation.arrive(edit self, ticket: Ticket) {

@@ -5,7 +5,15 @@ const calm = Conditions { delay: 20ms, jitter: 0s, clock_error: 0s, loss: 0 }
 const three = Setup { seed: 1, replicas: 3, down: 0, barns: 2, percentile: 95, conditions: calm }
 
 fn bid_from(gateway: Size, after: Duration, dollars: Int) -> Action {
-  Action { after, gateway, command: :bid(Bid { lot: 0, paddle: gateway, dollars }) }
+  Action { after, gateway, deed: :place(:bid(Bid { lot: 0, paddle: gateway, dollars })) }
+}
+
+fn hammer_at(after: Duration, lot: Lot = 0) -> Action {
+  Action { after, gateway: 0, deed: :place(:close(lot)) }
+}
+
+fn signoff(barn: Size, after: Duration) -> Action {
+  Action { after, gateway: barn, deed: :sign_off }
 }
 
 fn one_lot(actions: [Action]) -> Sale {
@@ -24,7 +32,7 @@ test "on a calm network, every request is quick, and takes one round trip with n
 }
 
 test "a bid that's placed before the hammer counts only if its deadline is before it too" {
-  hammer = Action { after: 25ms, gateway: 0, command: :close(0) }
+  hammer = hammer_at(25ms)
   result = run(three, one_lot([bid_from(2, 0ms, 150), bid_from(2, 10ms, 200), hammer]))
   expect result.log.map(placement => placement.outcome)
       is [:leading, :closed(some(winner)), :after_close]
@@ -85,7 +93,7 @@ test "the seed changes the network and the clocks, and not only the sale" {
 
 // A call takes 20 ms to barn 1 and 30 ms to barn 2, and a request commits in one round trip.
 test "a last call waits for the farthest barn, and for the last bid that it takes" {
-  hammer = Action { after: 0s, gateway: 0, command: :close(0) }
+  hammer = hammer_at(0s)
   (bids, close, refused) = each<(List<Action>, Duration, List<Duration>)>(
     ([], 80ms, []),
     ([bid_from(2, 30ms, 150)], 140ms, []),
@@ -106,7 +114,7 @@ test "a last call waits for the farthest barn, and for the last bid that it take
 
 test "with no delay, a barn still takes a bid that's placed as the hammer falls" {
   setup = Setup { ..three, has_last_call: true, conditions: Conditions { ..calm, delay: 0s } }
-  hammer = Action { after: 1s, gateway: 0, command: :close(0) }
+  hammer = hammer_at(1s)
   result = run(setup, one_lot([hammer, bid_from(1, 1s, 150), bid_from(1, 1s + 1us, 200)]))
   expect result.log.map(placement => placement.outcome) is [:leading, :closed(some(_))]
   expect result.turned_away.map(refusal => refusal.bid.dollars) == [200]
@@ -137,19 +145,17 @@ test "under any conditions, everything that's placed commits once, at its place 
   result = run(setup, planned)
   expect result.trips.map(trip => trip.receipt.commit.placement) == result.log
   expect result.log.map(placement => "{placement.entry.command}").sorted()
-    == planned.actions.map(action => "{action.command}").sorted()
+    == planned.commands().map(command => "{command}").sorted()
 }
 
 // Three lots that overlap, with hammers among the bids. Each bid has a paddle of its own.
 fn jumbled_sale(seed: Int, barns: Size, pause: Duration) -> Sale {
   var rng = random.new(seed), actions = List<Action>(), after = 0s
-  for lot in 0..3 {
-    actions.push(Action { after, gateway: 0, command: :close(lot) })
-  }
+  for lot in 0..3 { actions.push(hammer_at(after, lot)) }
 
   for paddle in 0..15 {
     bid = Bid { lot: rng.below(3), paddle, dollars: rng.between(99, 103) }
-    actions.push(Action { after, gateway: rng.between(0, barns), command: :bid(bid) })
+    actions.push(Action { after, gateway: rng.between(0, barns), deed: :place(:bid(bid)) })
   }
 
   rng.shuffle(edit actions)
@@ -172,7 +178,10 @@ test "under any conditions, a last call turns away only late bids, and closes af
   conditions = Conditions { delay, jitter, clock_error, loss }
   replicas = 2 * down + 1
   setup = Setup { seed, replicas, down, barns, percentile: 95, conditions, has_last_call: true }
-  planned = jumbled_sale(seed, barns, delay + jitter)
+  check_last_calls(setup, jumbled_sale(seed, barns, delay + jitter))
+}
+
+fn check_last_calls(setup: Setup, planned: Sale) {
   result = run(setup, planned)
   order = result.log.map(placement => placement.entry.command)
   expect result.trips.map(trip => trip.receipt.commit.placement) == result.log
@@ -180,21 +189,81 @@ test "under any conditions, a last call turns away only late bids, and closes af
 
   var hammered = Set<Size>()
   for action in planned.actions {
-    match action.command {
+    :place(placed) = action.deed else continue
+    match placed {
       :close(lot) => {
         hammered.add(lot)
-        expect order.count(command => command == action.command) == 1
+        expect order.count(command => command == placed) == 1
       }
       :bid(bid) => {
-        entered = order.count(command => command == action.command)
+        entered = order.count(command => command == placed)
         expect entered + result.turned_away.count(refusal => refusal.bid == bid) == 1
         if not hammered.has(bid.lot) { expect entered == 1 }
         if hammered.has(bid.lot) and action.gateway == 0 { expect entered == 0 }
         close = order.find(:close(bid.lot)) else panic("every lot closes")
-        expect not order[close..].has(action.command)
+        expect not order[close..].has(placed)
       }
     }
   }
+}
+
+// Each of these barns signs off at the very moment of its last bid, which can't have committed.
+fn with_signoffs(planned: Sale, barns: Size) -> Sale {
+  var actions = planned.actions
+  for barn in 1..=barns {
+    if actions.find_last_where(action => action.gateway == barn) is some(last) {
+      actions.insert(last + 1, signoff(barn, actions[last].after))
+    } else {
+      actions.insert(0, signoff(barn, 0s))
+    }
+  }
+
+  Sale { ..planned, actions }
+}
+
+test "under any conditions, a signoff loses no bid, and changes nothing without a last call" (
+  seed: Int,
+  scales: (Scale, Scale, Scale),
+  loss: Loss,
+  down: Few,
+  leaving: Few,
+) {
+  (delay, jitter, clock_error) = (scales.0.span, scales.1.span, scales.2.span)
+  conditions = Conditions { delay, jitter, clock_error, loss }
+  setup = Setup { seed, replicas: 2 * down + 1, down, barns: 3, percentile: 95, conditions }
+  plain = jumbled_sale(seed, 3, delay + jitter)
+  planned = with_signoffs(plain, leaving)
+  check_last_calls(Setup { ..setup, has_last_call: true }, planned)
+  expect run(setup, planned) == run(setup, plain)
+}
+
+// Word takes 20 ms from barn 1 and 30 ms from barn 2, and the closing entry then takes 20 ms.
+test "a close waits for a barn only until its word arrives, which follows its last commit" {
+  hammer = hammer_at(1s)
+  (actions, close) = each<(List<Action>, Duration)>(
+    ([signoff(1, 0s), hammer], 80ms),
+    ([signoff(2, 0s), hammer], 60ms),
+    ([signoff(1, 0s), signoff(2, 970ms), hammer], 20ms),
+    ([signoff(1, 0s), signoff(2, 971ms), hammer], 21ms),
+    ([signoff(1, 0s), hammer, signoff(2, 1010ms)], 60ms),
+    ([signoff(1, 0s), hammer, signoff(2, 12h)], 80ms),
+    ([signoff(1, 0s), bid_from(2, 960ms, 150), signoff(2, 960ms), hammer], 70ms),
+  )
+  expect run(Setup { ..three, has_last_call: true }, one_lot(actions)).closes == [close]
+}
+
+test "each of the lots that one word closes is timed from its own hammer" {
+  actions = [signoff(1, 0s), hammer_at(1s, 1), hammer_at(1005ms, 0), signoff(2, 1010ms)]
+  planned = Sale { catalog: List.filled(2, Listing { title: "Ewe", reserve: 100 }), actions }
+  result = run(Setup { ..three, has_last_call: true }, planned)
+  expect result.log.map(placement => placement.entry.command) == [:close(1), :close(0)]
+  expect result.closes == [60ms, 55ms] and result.trips.map(trip => trip.took) == [20ms, 20ms]
+}
+
+test "word that's lost is sent again without a call, so a later hammer closes at once" (seed: Int) {
+  setup = Setup { ..three, seed, has_last_call: true, conditions: Conditions { ..calm, loss: 50 } }
+  result = run(setup, one_lot([signoff(1, 0s), signoff(2, 0s), hammer_at(10s)]))
+  expect result.closes == result.trips.map(trip => trip.took)
 }
 
 test "no replica sleeps past a deadline, even if its clock jumps, and all end up with one log" (
