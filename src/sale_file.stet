@@ -1,8 +1,8 @@
 // Reads the record of a real sale. README.md describes its lines.
 import cli
-import ./auction { Bid, Command, Lot }
+import ./auction { Bid, Lot }
 import ./messages { ring }
-import ./sale { Action, Listing, Sale }
+import ./sale { Action, Deed, Listing, Sale }
 
 const max_number = 1_000_000_000
 const max_time = 12h
@@ -10,11 +10,13 @@ const max_time = 12h
 pub table Problem | message: LogLine {
   not_utf8        | "the text isn't UTF-8"
   bad_listing     | "expected: lot RESERVE TITLE"
-  bad_action      | "expected: lot RESERVE TITLE, TIME bid LOT FROM PADDLE DOLLARS or TIME hammer LOT"
+  bad_action      | "expected: lot RESERVE TITLE, TIME bid LOT FROM PADDLE DOLLARS, TIME hammer LOT or TIME signoff BARN"
   bad_time        | "TIME must be from 0s to 12h, such as 250ms, 30s or 1h30m"
   time_goes_back  | "TIME is earlier than the one before it"
   unlisted_lot    | "LOT must be the number of a lot that's listed above"
   bad_gateway     | "FROM must be ring, or a barn from 1 to --barns"
+  bad_barn        | "BARN must be from 1 to --barns"
+  signed_off      | "this barn has signed off already"
   bad_number      | "RESERVE, PADDLE and DOLLARS must be whole numbers from 0 to 1000000000"
   second_hammer   | "this lot has had its hammer already"
   no_hammer       | "this lot has no hammer"
@@ -35,6 +37,7 @@ type Reader {
   barns: Size,
   sale: Sale = Sale { catalog: [], actions: [] },
   unhammered: List<Size?> = [],  // The line that lists each lot, until its hammer is read.
+  signed_off: Set<Size> = Set(),
 }
 
 pub fn parse(contents: [u8], barns: Size) -> Sale {
@@ -64,21 +67,27 @@ fn Reader.read_line(edit self, line: [u8], number: Size) {
     ["lot", ..] => fail Problem.bad_listing
     [time, "bid", lot, from, paddle, dollars] => {
       bid = Bid { lot: @lot(lot), paddle: whole_number(paddle), dollars: whole_number(dollars) }
-      @add_action(time, @gateway(from), :bid(bid))
+      @add_action(time, @gateway(from), :place(:bid(bid)))
     }
     [time, "hammer", word] => {
       lot = @lot(word)
       if @unhammered[lot].take() is none { fail Problem.second_hammer }
-      @add_action(time, ring, :close(lot))
+      @add_action(time, ring, :place(:close(lot)))
+    }
+    [time, "signoff", word] => {
+      barn = counted(word, @barns) else fail Problem.bad_barn
+      @add_action(time, barn, :sign_off)
+      @signed_off.add(barn)
     }
     else => fail Problem.bad_action
   }
 }
 
-fn Reader.add_action(edit self, time: Str, gateway: Size, command: Command) {
+fn Reader.add_action(edit self, time: Str, gateway: Size, deed: Deed) {
   after = parse_time(time) else fail Problem.bad_time
   if @sale.actions.last() is some(last) and after < last.after { fail Problem.time_goes_back }
-  @sale.actions.push(Action { after, gateway, deed: :place(command) })
+  if @signed_off.has(gateway) { fail Problem.signed_off }
+  @sale.actions.push(Action { after, gateway, deed })
 }
 
 fn Reader.lot(self, word: Str) -> Lot {

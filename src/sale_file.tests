@@ -82,9 +82,39 @@ test "the first wrong line is named, counting those that are skipped" {
     ("2s bid 1 ring 101 -1", :bad_number),
     ("2s bid 1 ring 101 5.50", :bad_number),
     ("2s hammer 1", :second_hammer),
+    ("2s signoff", :bad_action),
+    ("2s signoff 1 2", :bad_action),
+    ("signoff 1", :bad_action),
+    ("12h1us signoff 1", :bad_time),
+    ("999999us signoff 1", :time_goes_back),
+    ("2s signoff ring", :bad_barn),
+    ("2s signoff 0", :bad_barn),
+    ("2s signoff 3", :bad_barn),
   )
   text = "lot 1 Cow\n# Next\nlot 2 Ewe\n\n1s hammer 1\n{line}\nlot 3 Ram\nnonsense\n"
   expect parse(text, 2) fails Mistake.on_line(6, found) and found == problem
+}
+
+test "a signoff may come before the first lot, straight after a bid, or after the last hammer" {
+  text = "0s signoff 3\nlot 1 Cow\n1s bid 1 1 7 8\n1s signoff 1\n2s hammer 1\n12h signoff 2\n"
+  expect parse(text, 3).actions == [
+    Action { after: 0s, gateway: 3, deed: :sign_off },
+    bid_at(1s, 0, 1, 7, 8),
+    Action { after: 1s, gateway: 1, deed: :sign_off },
+    hammer_at(2s, 0),
+    Action { after: 12h, gateway: 2, deed: :sign_off },
+  ]
+}
+
+test "after a signoff, that barn has no more lines, and time doesn't go back" {
+  (line, problem) = each(
+    ("1s signoff 2", Problem.signed_off),
+    ("1s bid 1 2 7 8", :signed_off),
+    ("1h bid 1 02 7 8", :signed_off),
+    ("999ms bid 1 1 7 8", :time_goes_back),
+  )
+  text = "lot 1 Cow\n1s signoff 2\n{line}\n2h hammer 1\n"
+  expect parse(text, 2) fails Mistake.on_line(3, found) and found == problem
 }
 
 expect parse("", 3) fails Mistake.no_lots
