@@ -65,6 +65,9 @@ pub type Cluster {
   claim every method except [step, place] {
     every lot: Lot { was_called(lot, @gateways) == was_called(lot, old @gateways) }
   }
+  claim every method except [step, sign_off] {
+    every at, gateway in @gateways { gateway.has_signed_off == (old @gateways)[at].has_signed_off }
+  }
   // The leader's log only grows, and no commit is taken back.
   claim every method { (old @leader.log).is_prefix_of(@leader.log) }
   claim every method {
@@ -123,6 +126,7 @@ pub fn Cluster.new(
 ) -> Cluster {
   claim result.followers.size == follower_count and result.leader.auction.reserves == reserves
   claim every gateway in result.gateways { gateway.placed.size == 0 and gateway.stopped.size == 0 }
+  claim every gateway in result.gateways { not gateway.has_signed_off }
   claim result.has_last_call == has_last_call
 
   Cluster {
@@ -151,6 +155,12 @@ pub fn Cluster.step(edit self, input: Input, now: Moment) -> List<Ticket> {
   claim every lot: Lot {
     was_called(lot, @gateways)
       == (was_called(lot, old @gateways) or (@has_last_call and input == :place(ring, :close(lot))))
+  }
+
+  // A barn signs off when the driver says, at nothing else, and only if there are last calls.
+  claim every at, gateway in @gateways {
+    gateway.has_signed_off
+      == ((old @gateways)[at].has_signed_off or (@has_last_call and input == :sign_off(at)))
   }
 
   // Whatever the input, no replica releases an entry before this clock reading reaches its
@@ -480,11 +490,14 @@ pub proof fn taken_bids_precede_the_close(
   )
 }
 
-// No gateway turns a bid away before its lot's hammer, and without a last call none ever does.
+// No gateway turns a bid away before its lot's hammer, unless it has signed off. Without a last
+// call none ever does.
 pub proof fn bids_are_taken_until_the_hammer(cluster: Cluster, bid: Bid) {
   require not cluster.has_last_call or not was_called(bid.lot, cluster.gateways)
 
-  claim every gateway in cluster.gateways { gateway.takes(:bid(bid)) }
+  claim every gateway in cluster.gateways {
+    gateway.takes(:bid(bid)) or (cluster.has_last_call and gateway.has_signed_off)
+  }
 }
 
 // With a last call, a lot has at most one closing entry, and none before its hammer.

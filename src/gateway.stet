@@ -84,18 +84,28 @@ pub type Gateway {
     (@uncommitted.get(lot) else 0) == @pending.values().count(it => bids_on(it.sent.command, lot))
   }
   claim every method {
-    every lot in old @stopped {
-      @stopped.has(lot) and if (old self).has_finished(lot) { @has_finished(lot) }
+    every lot in old @stopped { @stopped.has(lot) }
+  }
+  claim every method {
+    every lot: Lot {
+      if (old self).has_finished(lot) { @has_finished(lot) }
     }
   }
   claim every method except [place, hammer, receive] { identical(@stopped, old @stopped) }
-  // The ring awaits each barn until it has answered. Only then does it close the lot, and only
-  // once.
+  // A barn signs off only when it's told to, and doesn't come back.
+  claim if @has_signed_off { @has_last_call and @number != ring }
+  claim every method except [sign_off] { @has_signed_off == old @has_signed_off }
+  claim every method {
+    if (old self).has_left() { @has_left() }
+  }
+  claim every barn in @gone { @heard.has(:signed_off(barn)) }
+  // The ring awaits each barn until it has answered or signed off. Only then does it close the lot,
+  // and only once.
   claim every lot, barns in @awaited {
     @has_last_call
       and @number == ring
       and @stopped.has(lot)
-      and every barn in 1..=@barn_count { barns.has(barn) or @heard.has(:finished(barn, lot)) }
+      and every barn in 1..=@barn_count { barns.has(barn) or @has_heard_from(barn, lot) }
   }
   claim every entry in @placed {
     if @has_last_call and entry.command is :close(lot) { @may_close(lot) }
@@ -115,19 +125,17 @@ pub spec fn Gateway.placed_since(self, before: Gateway, command: Command) -> Boo
   @placed.last() is some(sent) and sent.command == command and @placed == before.placed + [sent]
 }
 
-// Whether it has placed nothing since `before`, except perhaps the close that ends a last call.
+// Whether it has placed nothing since `before`, except perhaps the closes that end last calls.
 pub spec fn Gateway.placed_no_bid_since(self, before: Gateway) -> Bool {
-  @placed == before.placed
-    or (@has_last_call
-      and @placed.last() is some(sent)
-      and sent.command is :close(_)
-      and @placed == before.placed + [sent])
+  before.placed.is_prefix_of(@placed) and every at in before.placed.size..@placed.size {
+    @has_last_call and @placed[at].command is :close(_)
+  }
 }
 
 // Whether this command would become a request at once.
 pub spec fn Gateway.takes(self, command: Command) -> Bool {
   match command {
-    :bid(bid) => not @stopped.has(bid.lot)
+    :bid(bid) => not @has_signed_off and not @stopped.has(bid.lot)
     :close(_) => not @has_last_call
   }
 }
@@ -138,6 +146,7 @@ pub spec fn Gateway.may_send(self, packet: Packet) -> Bool {
     and not is_vote(packet)
     and (if request_in(packet) is some(entry) { @has_placed(entry) })
     and (if packet is :to_gateway(_, :last_call(lot)) { @number == ring and @stopped.has(lot) })
+    and (if packet is :to_gateway(_, :signed_off(barn)) { barn == @number and @has_left() })
     and if packet is :to_gateway(_, :finished(barn, lot)) { barn == @number and @has_finished(lot) }
 }
 
@@ -158,6 +167,7 @@ pub fn Gateway.new(
 ) -> Gateway {
   claim result.follows([]) and result.number == number
   claim result.placed.size == 0 and result.heard.size == 0 and result.stopped.size == 0
+  claim not result.has_signed_off
 
   Gateway { number, follower_count, barn_count, has_last_call, estimator: Estimator(percentile) }
 }
@@ -182,7 +192,7 @@ pub fn Gateway.place(edit self, command: Command, now: Moment) -> List<Packet> {
   }
 
   // A bid that's turned away leaves no trace.
-  claim if command is :bid(bid) and (old @stopped).has(bid.lot) {
+  claim if command is :bid(bid) and (old @has_signed_off or (old @stopped).has(bid.lot)) {
     result.is_empty() and identical(self, old self)
   }
 

@@ -4,21 +4,28 @@ part of gateway
 
 // Whether it has stopped taking bids on the lot, and all that it took have committed.
 pub spec fn Gateway.has_finished(self, lot: Lot) -> Bool {
-  @stopped.has(lot) and every _, request in @pending { not bids_on(request.sent.command, lot) }
+  (@stopped.has(lot) or @has_signed_off)
+    and every _, request in @pending { not bids_on(request.sent.command, lot) }
+}
+
+// Whether this barn has answered the lot's last call, or sent word of a signoff.
+pub spec fn Gateway.has_heard_from(self, barn: Size, lot: Lot) -> Bool {
+  @heard.has(:finished(barn, lot)) or @heard.has(:signed_off(barn))
 }
 
 // Whether this is the ring, and it knows that every gateway has finished with the lot.
 pub spec fn Gateway.may_close(self, lot: Lot) -> Bool {
   @number == ring
+    and @stopped.has(lot)
     and @has_finished(lot)
     and not @awaited.has(lot)
-    and every barn in 1..=@barn_count { @heard.has(:finished(barn, lot)) }
+    and every barn in 1..=@barn_count { @has_heard_from(barn, lot) }
 }
 
 pub proof fn barn_has_answered(gateway: Gateway, barn: Size, lot: Lot) {
   require gateway.may_close(lot), 1 <= barn <= gateway.barn_count
 
-  claim gateway.heard.has(:finished(barn, lot))
+  claim gateway.has_heard_from(barn, lot)
 }
 
 // The ring stops taking bids on the lot, and calls every barn that's still there.
@@ -28,7 +35,7 @@ fn Gateway.hammer(edit self, lot: Lot, now: Moment) -> List<Packet> {
   claim every packet in result { @may_send(packet) }
 
   if not @stopped.add(lot) { return [] }
-  barns = Set.of(List.filled_by(@barn_count, at => Size(at + 1)).filter(it => not @gone.has(it)))
+  barns = Set.of(List.filled_by(@barn_count, at => Size(at + 1))).difference(@gone)
   calls = call(barns, lot)
   @awaited[lot] = barns
   calls + @wrap_up(lot, now)
@@ -56,6 +63,10 @@ fn Gateway.wrap_up(edit self, lot: Lot, now: Moment) -> List<Packet> {
 pub fn Gateway.sign_off(edit self) -> List<Packet> {
   require @number != ring
 
+  claim every packet in result { @may_send(packet) }
+  claim @has_signed_off == @has_last_call
+  claim if not @has_last_call { result.is_empty() and identical(self, old self) }
+
   if not @has_last_call { return [] }
   @has_signed_off = true
   @word_of_signoff()
@@ -71,6 +82,10 @@ fn Gateway.word_of_signoff(self) -> List<Packet> {
 
 // The ring stops waiting for a barn. The lots that this frees close in the order of their hammers.
 fn Gateway.excuse(edit self, barn: Size, now: Moment) -> List<Packet> {
+  proved require @heard.has(:signed_off(barn))
+
+  claim every packet in result { @may_send(packet) }
+
   if not @gone.add(barn) { return [] }
   for _, edit barns in @awaited { barns.swap_remove(barn) }
   var packets = List<Packet>()
