@@ -5,7 +5,7 @@ import ./auction { Bid, Command, Dollars, Lot, bids_on, closes, is_highest }
 import ./entry { Entry, History, breaks_sha256, digest_fixes_the_log, is_in_order }
 import ./estimator { Percentile }
 import ./follower { Follower }
-import ./gateway { Gateway, Receipt, barn_has_answered }
+import ./gateway { Gateway, Receipt, barn_has_answered, waits_only_for_those_present }
 import ./leader { Leader }
 import ./messages {
   Packet, Placement, Replica, ToGateway, Vote, entries_of, is_in, is_true_of, request_in, ring,
@@ -60,6 +60,8 @@ pub type Cluster {
   claim every gateway in @gateways {
     every message in gateway.heard { is_true_of_gateways(message, @gateways) }
   }
+  // The ring puts off no close without a cause.
+  claim every gateway in @gateways { gateway.is_prompt() }
   // With a last call, no bid is ordered after its lot's closing entry.
   claim if @has_last_call { no_bid_misses_its_close(@leader.log) }
   claim every method except [step, place] {
@@ -161,6 +163,13 @@ pub fn Cluster.step(edit self, input: Input, now: Moment) -> List<Ticket> {
   claim every at, gateway in @gateways {
     gateway.has_signed_off
       == ((old @gateways)[at].has_signed_off or (@has_last_call and input == :sign_off(at)))
+  }
+
+  // The ring doesn't call a barn once it has word of its signoff.
+  claim every ticket in result {
+    if @in_flight.get(ticket) is some(:to_gateway(barn, :last_call(_))) {
+      not @gateways[ring].heard.has(:signed_off(barn))
+    }
   }
 
   // Whatever the input, no replica releases an entry before this clock reading reaches its
@@ -506,4 +515,18 @@ pub proof fn lots_close_once(cluster: Cluster, one: Placement, other: Placement,
   require closes(one.entry.command, lot), closes(other.entry.command, lot)
 
   claim one == other and was_called(lot, cluster.gateways)
+}
+
+// After its hammer, a lot's close waits for no barn whose signoff the ring has word of.
+pub proof fn no_close_waits_for_a_barn_that_left(cluster: Cluster, lot: Lot) {
+  require was_called(lot, cluster.gateways)
+
+  spec gateway = cluster.gateways[ring]
+  claim gateway.has_closed(lot)
+    or not gateway.has_finished(lot)
+    or any barn in 1..cluster.gateways.size {
+      gateway.awaits(barn, lot) and not gateway.heard.has(:signed_off(barn))
+    }
+
+  waits_only_for_those_present(gateway, lot)
 }

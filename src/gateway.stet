@@ -98,7 +98,15 @@ pub type Gateway {
   claim every method {
     if (old self).has_left() { @has_left() }
   }
+  // The ring counts a barn as gone only on its word, and then doesn't await it.
+  claim every method except [receive, excuse] { identical(@gone, old @gone) }
   claim every barn in @gone { @heard.has(:signed_off(barn)) }
+  claim every _, barns in @awaited {
+    every barn in barns { 1 <= barn <= @barn_count and not @gone.has(barn) }
+  }
+  claim every method except [receive, excuse, commit_if_ready, wrap_up, submit] {
+    if (old self).is_prompt() { @is_prompt() }
+  }
   // The ring awaits each barn until it has answered or signed off. Only then does it close the lot,
   // and only once.
   claim every lot, barns in @awaited {
@@ -146,6 +154,7 @@ pub spec fn Gateway.may_send(self, packet: Packet) -> Bool {
     and not is_vote(packet)
     and (if request_in(packet) is some(entry) { @has_placed(entry) })
     and (if packet is :to_gateway(_, :last_call(lot)) { @number == ring and @stopped.has(lot) })
+    and (if packet is :to_gateway(barn, :last_call(_)) { not @gone.has(barn) })
     and (if packet is :to_gateway(_, :signed_off(barn)) { barn == @number and @has_left() })
     and if packet is :to_gateway(_, :finished(barn, lot)) { barn == @number and @has_finished(lot) }
 }
@@ -244,6 +253,12 @@ pub fn Gateway.receive(edit self, message: ToGateway, now: Moment) -> List<Packe
     @stopped.has(lot) == ((old @stopped).has(lot) or message == :last_call(lot))
   }
 
+  // A message that frees a lot closes it at once. The condition leaves out a call that stops the
+  // ring itself, which nobody sends.
+  spec stops_the_ring =
+    (old @number) == ring and message is :last_call(lot) and not (old @stopped).has(lot)
+  claim if (old self).is_prompt() and not stops_the_ring { @is_prompt() }
+
   @heard = proof_only(@heard + [message])
 
   // A request that isn't pending has committed already, and needs no more replies.
@@ -280,6 +295,8 @@ fn Gateway.commit_if_ready(edit self, id: RequestId, now: Moment) -> List<Packet
   claim every log: List<Placement> {
     if (old self).follows(log) { @follows(log) }
   }
+
+  claim if (old self).has_closed_all_it_can() { @has_closed_all_it_can() }
 
   request = @pending[id]
   commit = request.tally.commit() else return []
