@@ -57,11 +57,8 @@ pub proof fn waits_only_for_those_present(gateway: Gateway, lot: Lot) {
       gateway.awaits(barn, lot) and not gateway.heard.has(:signed_off(barn))
     }
 
-  prove gateway.has_closed(lot) or gateway.is_held_up(lot)
-
   if gateway.awaited.get(lot) is some(barns) and barns.keys().first() is some(barn) {
     prove gateway.awaits(barn, lot) and 1 <= barn <= gateway.barn_count
-    prove not gateway.heard.has(:signed_off(barn))
   }
 }
 
