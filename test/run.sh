@@ -39,6 +39,20 @@ awk 'BEGIN {
 [ "$(grep -cE 'paddle 1000000000, barn 3 +0 +1$' out)" -eq 20000 ]
 expect_line '^20,?000 bids were turned away'
 
+# The barns sign off with 20,000 last calls under way, and a bid of barn 3's on each lot in flight.
+awk 'BEGIN {
+  for (lot = 1; lot <= 20000; lot++) print "lot 100 Ewe " lot
+  for (lot = 1; lot <= 20000; lot++) print "12h hammer " lot "\n12h bid " lot " 3 401 100"
+  for (barn = 1; barn <= 3; barn++) print "12h signoff " barn
+}' > sale.txt
+"$PROGRAM" run --sale sale.txt --last-call --winners > out
+[ "$(grep -cE 'paddle 401, barn 3 +0 +0$' out)" -eq 20000 ]
+
+# On the worst network too, a barn's last bid is ordered before the close that its word allows.
+printf 'lot 100 Ewe\n0s signoff 1\n1s bid 1 3 401 100\n1s signoff 3\n1s hammer 1\n' > sale.txt
+"$PROGRAM" run --sale sale.txt --last-call --replicas 9 --down 4 --loss 90 --winners > out
+expect_line 'paddle 401, barn 3 +0 +0$'
+
 # By default, a sweep has a header and 24 rows.
 "$PROGRAM" sweep > out
 [ "$(wc -l < out)" -eq 25 ]
