@@ -59,6 +59,7 @@
 - A barn that has signed off still sends its bids again until they commit, and answers any call that
   reaches it. Then it sends word, and repeats that at each tick in place of its probes, since the
   ring doesn't reply.
+- A signoff needs no lot, so it may come before the first is listed.
 - If word of a signoff lets several lots close at once, they close in the order of their hammers.
 - In a sale file, any run of spaces or tabs parts two words, and those at either end of a line are
   ignored, even before a #. A number is digits alone. A lot needs a title, in UTF-8.

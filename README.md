@@ -58,6 +58,7 @@ A wrong option or sale file exits with 2, and lost output with 3.
     2995ms bid 1 3 401 2400
     3s hammer 1
     4s bid 1 2 302 2500
+    30s signoff 3
     1m bid 2 2 301 850
     1m30s hammer 2
 
@@ -66,6 +67,7 @@ A wrong option or sale file exits with 2, and lost output with 3.
 | `lot RESERVE TITLE` | Lists the next lot, counting from 1. It must come before the lot is used. |
 | `TIME bid LOT FROM PADDLE DOLLARS` | A bid from `ring`, or from a barn from 1 to `--barns`. |
 | `TIME hammer LOT` | Each lot has exactly one. Lots may overlap, and bids may follow it. |
+| `TIME signoff BARN` | A barn from 1 to `--barns` leaves for the day. No later line may be its bid or its signoff. |
 
 TIME is true time since the sale opened, written as in the options, from 0s to 12h. It never goes
 back, and equal times happen in the file's order. RESERVE, PADDLE and DOLLARS are whole numbers from
@@ -106,7 +108,17 @@ learns the result under "Last call", and `sweep` gives its mean as "mean close".
 | `--last-call --loss 10` | 427ms | 968ms |
 | `--last-call --loss 50` | 4.4s | 8.3s |
 
-The ring never gives up on a barn, so the slowest one sets the time.
+The ring never gives up on a barn, so the slowest one sets the time, until it signs off.
+
+### Signing off
+A barn that signs off sends word to the ring as soon as all of its bids have committed, so leaving
+never costs it a bid. The word travels like any packet, and is repeated in case it's lost. Once the
+ring has it, it neither calls that barn nor waits for it, even in a last call that's under way. On a
+steady network with `--delay 30ms`, a lot closes in 130ms with three barns, in 110ms once barn 3 has
+left, and in 30ms once all have.
+
+The barn is still listed under "Gateways". Without `--last-call`, the line is checked and changes
+nothing. The made-up sale has no signoffs.
 
 ## What's proved
 These hold for any clock readings, however packets are delayed, reordered, lost or repeated.
@@ -133,10 +145,14 @@ These hold for any clock readings, however packets are delayed, reordered, lost 
   passed it.
 - **With a last call, no bid misses the close.** If a lot's closing entry is in the leader's log,
   every bid that any gateway took on that lot is there before it. A lot has at most one closing
-  entry, and none before its hammer.
-- **Only late bids are turned away.** Every bid placed before its lot's hammer is taken, and without
-  a last call every bid is. The ring stops at the hammer, and a barn when it hears the call. A bid at
-  a gateway that has stopped sends nothing and changes nothing.
+  entry, and none before its hammer. That holds whenever the barns sign off.
+- **No close waits for a barn that has left.** Once the ring has word of a signoff, it doesn't call
+  that barn. After a lot's hammer, it has placed the closing entry unless one of its own bids on the
+  lot has yet to commit, or it awaits a barn whose signoff it has no word of.
+- **Only late bids are turned away.** Every bid placed before its lot's hammer is taken, unless its
+  barn has signed off, and without a last call every bid is. The ring stops at the hammer, and a barn
+  when it hears the call or signs off. A bid at a gateway that has stopped sends nothing and changes
+  nothing.
 
 ## Where the proofs stop
 - Nodes are taken to be honest and to keep their memory, and the leader never changes.
@@ -149,6 +165,8 @@ These hold for any clock readings, however packets are delayed, reordered, lost 
   up. An adversary that makes up schedules and clock readings checks this, and so do simulated sales
   on generated networks.
 - The ring calls the barns at once, calls again, and closes as soon as it may.
+- A barn sends word of its signoff as soon as it may, and again until it gets through. Without a last
+  call, a sale prints the same with or without its signoffs.
 - Whether a bid is told that it's leading, outbid, below the reserve or too late.
 - The simulator gives the cluster the sale's bids and each node's own clock, and wakes a replica at
   each deadline. A bid comes before a call that reaches its barn at the same moment.
