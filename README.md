@@ -121,44 +121,48 @@ The barn is still listed under "Gateways". Without `--last-call`, the line is ch
 nothing. The made-up sale has no signoffs.
 
 ## What's proved
-These hold for any clock readings, however packets are delayed, reordered, lost or repeated.
-- **Commits stay.** A commit is never taken back or moved. No two requests commit at the same place
-  in the order, and no request at two places. A follower confirms only what the leader's log has.
-- **Replies are true.** The leader's digest for an entry is that of its log up to there. Each vote
-  that a gateway counts is for that request, and is the digest of a log that the follower it names
-  really had. Two logs share a digest only if hashing them turns up a collision in SHA-256.
+These hold for any clock readings, however packets are delayed, reordered, lost or repeated. An
+*entry* is a bid or a lot's close, and *the order* is the leader's log of entries.
+- **Commits stay.** A commit is never taken back or moved. No two entries commit at the same place
+  in the order, and no entry at two places. A follower confirms only what's in the order.
+- **Replies are true.** Each reply that a gateway counts is for that entry, and has the digest of a
+  log that the replica it names really had. Two different logs share a digest only if hashing them
+  turns up a collision in SHA-256.
 - **Quorums are real.** Every commit has the leader's reply. After a quick one, a large quorum holds
-  the leader's log up to it, and keeps it, barring such a collision. After a slow one, a majority
-  has confirmed that log, whatever the digests do.
-- **The right bid wins.** The winner that a gateway is told of is the highest bid at or above the
-  reserve that's before the closing entry in the leader's log, and the earliest of equals. A lot
-  goes unsold only if there's no such bid.
-- **Logs are in deadline order,** at the leader and at every follower, with ties by gateway and then
-  by the order of sending. A replica releases nothing before its own clock reaches the deadline,
-  and when it's asked to release, it keeps nothing that's due.
-- **A bid is entered as it was placed.** Each entry in the leader's log, and in a receipt, is a
-  request that was placed at the gateway it names. Only its deadline can differ, by being later. No
-  request is in that log twice, or has two receipts. The leader holds a new request with its own
-  stamp, unless a later one has been released.
-- **No node forgets a bid.** A gateway keeps one that it took pending until it has a receipt. Once it
-  reaches the leader, it's held or in the log. A follower holds one that's in time until its log has
-  passed it.
-- **With a last call, no bid misses the close.** If a lot's closing entry is in the leader's log,
-  every bid that any gateway took on that lot is there before it. A lot has at most one closing
-  entry, and none before its hammer. That holds whenever the barns sign off.
-- **No close waits for a barn that has left.** Once the ring has word of a signoff, it doesn't call
-  that barn. After a lot's hammer, it has placed the closing entry unless one of its own bids on the
-  lot has yet to commit, or it awaits a barn whose signoff it has no word of.
-- **Only late bids are turned away.** Every bid placed before its lot's hammer is taken, unless its
-  barn has signed off, and without a last call every bid is. The ring stops at the hammer, and a barn
-  when it hears the call or signs off. A bid at a gateway that has stopped sends nothing and changes
-  nothing.
+  the order up to that entry, and keeps it, barring such a collision. After a slow one, a majority
+  has confirmed the order up to there, whatever the digests do.
+- **The highest bid ordered before the close wins,** if it's at or above the reserve. Of equal bids,
+  the first in the order wins. A lot goes unsold only if there's no such bid.
+- **Every replica's log is in deadline order,** with ties by gateway and then by the order of
+  sending. A restamped entry goes by its new deadline.
+- **Nothing is released early.** A replica holds an entry until its own clock reaches the deadline,
+  and when it's woken, it releases all that's due. A follower may take the leader's repair sooner.
+- **A bid is entered as it was placed,** from the gateway that took it, and is never entered or
+  committed twice. Only its deadline can differ, by being later. The leader restamps it only if it
+  has already released an entry that belongs after it.
+- **No node forgets a bid.** A gateway keeps one that it took until it learns of the commit. Once a
+  bid reaches the leader, it's held or in the order. A follower holds one that's in time until its
+  log has passed it.
+- **With a last call, no bid misses the close.** Every bid that any gateway took on a lot is ordered
+  before its close, whenever the barns sign off. A lot closes at most once, and not before its
+  hammer.
+- **Once the ring has word of a signoff, it neither calls that barn nor waits for it.** After a
+  hammer, only two things can keep the ring from placing the close: a bid of its own on that lot
+  that has yet to commit, or a barn whose signoff it has no word of.
+- **Only late bids are turned away.** Without a last call, every bid is taken. With one, so is every
+  bid placed before its lot's hammer, unless its barn has signed off. The ring stops taking bids at
+  the hammer, and a barn when it hears the call or signs off. A bid that's turned away sends nothing
+  and changes nothing.
 
 ## Where the proofs stop
+- The order isn't always the one in which bids were placed, so delay, loss and clock error can
+  change who wins. A bid placed after the hammer can win, and so can the later of two equal bids.
+  Without a last call, a higher bid placed before the hammer can lose.
+- They say what can't happen, not that anything will, or how soon. So the ring may still wait for a
+  barn that has signed off, while that barn's bids commit and its word is on the way.
 - Nodes are taken to be honest and to keep their memory, and the leader never changes.
-- They're about steps that finish, and don't rule out a panic or running out of memory. Indexes and
-  arithmetic that the compiler can't show to be safe are checked at run time.
-- They end at `Cluster.step`, and say what can't happen, not that anything will.
+- They don't rule out a crash, such as from an overflow or running out of memory.
+- They cover the nodes' rules, and not the simulator that drives them or what it prints.
 
 ## What's only tested
 - Every bid that's taken does commit, and every lot does close, while the leader and a majority are
@@ -168,8 +172,8 @@ These hold for any clock readings, however packets are delayed, reordered, lost 
 - A barn sends word of its signoff as soon as it may, and again until it gets through. Without a last
   call, a sale prints the same with or without its signoffs.
 - Whether a bid is told that it's leading, outbid, below the reserve or too late.
-- The simulator gives the cluster the sale's bids and each node's own clock, and wakes a replica at
-  each deadline. A bid comes before a call that reaches its barn at the same moment.
+- Each node is given its own bids, packets and clock, and a replica is woken at each deadline. A bid
+  comes before a call that reaches its barn at the same moment.
 - The options, reading a sale file, the delay estimates, the simulated network and clocks, the
   timings, the reasons for slow commits, and the printed tables.
 
