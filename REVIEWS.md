@@ -57,3 +57,55 @@ were the defaults unless it says otherwise.
 - Large runs: a million bids (12 s and 2 GB), a million lots (55 s), 100,000 bids at one moment,
   10,000 barns, 10,001 replicas (46 s), and times of an hour with 90% loss (43 s). All finished.
   A sale too large for memory wasn't tried, since the owner has accepted that.
+
+## 2027-01-09, a second look at the same code
+This looked at the options, the timing tables and the gaps that the first review left untried. One
+very small bug was found, and nothing new is wrong in a sale's results. The tie bug above is still
+there.
+
+### Bug: help that can't be written exits with 101
+    tmp/main --help > /dev/full
+
+- **The right answer:** exit 3. README.md says that lost output exits with 3, as it does for `run`
+  and `sweep`.
+- **What it did:** it printed "The program couldn't write its standard output." and exited with 101.
+  So do `run --help` and `sweep -h`.
+
+### For the owner to decide
+Reserves were $100, and the options were the defaults unless it says otherwise. "Of 300" counts the
+seeds from 1 to 300.
+1. **Without a last call, the ring's own bid can lose to its own hammer.** Barn 1 bids $500 at 1s,
+   the ring bids $600 at 1999ms, and the hammer is at 2s. With `--seed 11` the lot sells for $500 (6
+   of 300). With `--loss 10 --seed 2`, so it does when the ring bids at 1800ms (37 of 300).
+   README.md allows this, but explains the last call only by the barns' bids.
+2. **Without a last call, a bad clock can cost a bid that was long before the hammer.** Barn 1 bids
+   $600 at 1s, and the hammer is at 30s. With `--clock-error 1m --seed 6`, the lot isn't sold.
+   SPEC.md's "clock error may delay a bid" doesn't prepare a reader for that, though README.md does.
+3. **A "quick" commit isn't always one round trip,** as README.md says it is. A request that's sent
+   again still counts as quick, and isn't listed under "Slow path". In `run --loss 10 --log`, entry
+   180 is quick and took 515ms, longer than any of the 145 slow ones.
+4. **Lots that one signoff frees may not close in the order of their hammers.** NOTES.md says that
+   they do, but also that any closing entry may be restamped. Take three lots, `990ms signoff 1`,
+   and hammers at 1s, 1001ms and 1002ms. With `--last-call --barns 1 --seed 2`, they close and are
+   listed as 2, 3, 1 (out of order in 42 of 300). The winners are the same either way.
+5. **Two equal bids at one gateway can change places, even with a last call.** Paddles 101 and then
+   102 bid $500 at the ring at 1s, and the hammer is at 2s. With `--last-call --seed 51`, paddle 102
+   wins (13 of 300), though README.md says that equal times happen in the file's order.
+6. **A lost last call gives its barn longer to bid.** The ring bids $500 at 1s, the hammer is at 2s,
+   and barn 1 bids $600 at 2100ms. With `--last-call --loss 10 --seed 105`, barn 1 wins (3 of 300).
+
+### What was tried
+- 5,000 random sales on steady networks, against a separate model of the timings. It checked the
+  whole committed order, each entry's path and time, the stamps, the holds and the closes. They had
+  signoffs, 0 to 6 barns, 1 to 9 replicas, followers down, and delays from 0s to 1m. All matched,
+  but for two that were skipped for having the tie above.
+- Mean stamps and holds under jitter, at percentiles 1, 50, 95 and 100. They're within 3% of what
+  exponential delays should give. With clock errors of 2ms to 10s and no jitter, no hold was over
+  four times the error.
+- Some 45 command lines: extreme seeds, options repeated or before the command, forms of numbers and
+  times, and odd file names. Also a closed or full output.
+- Some 25 more sale files: Unicode spaces, form feeds, UTF-16, emoji, a repeated bid, and two sales
+  joined. A bare CR doesn't end a line, so a bid after one becomes part of a title or a comment.
+- Some 40 large runs, with heavy loss, long delays, jitter and clock error, 100,000 bids in a second,
+  and 200 barns signing off after 20,000 lots. All finished. Only those with 90% loss took over 20 s,
+  such as 64 s for `--lots 1000`, which is about what README.md says.
