@@ -648,6 +648,92 @@ test "a wrong signoff, or a bid after one, prints only an error" with scenarios 
   })
 }
 
+// The row of the winners table for a sale of one ewe, from its price on.
+fn ewe_sold(lines: Str, options: Str) -> Text {
+  printed = replay("lot 100 Ewe\n{lines}", "run {options}").stdout
+  table_rows(printed, "Winners")[0][3..].join("; ")
+}
+
+test "of two equal bids at one gateway, the one that it took first wins" with scenarios {
+  (bids, options, buyer) = each(
+    ("1s bid 1 ring 101 500\n1200ms bid 1 ring 102 500", "--loss 10 --seed 5", "101, ring"),
+    ("1s bid 1 ring 101 500\n1s bid 1 ring 102 500", "--seed 51", "101, ring"),
+    ("1s bid 1 2 309 500\n1200ms bid 1 2 301 500", "--loss 10 --seed 5", "309, barn 2"),
+  )
+  with_tool(() => {
+    expect ewe_sold("{bids}\n2s hammer 1\n", "--last-call {options}")
+      == "$500; paddle {buyer}; 0; 0"
+  })
+}
+
+test "an equal bid that its gateway took first leads, though it's ordered last" with scenarios {
+  record = """
+    lot 100 Ewe
+    1s bid 1 ring 101 500
+    1001ms bid 1 ring 102 500
+    1002ms bid 1 1 201 500
+    2s hammer 1
+
+    """
+  stdout = """
+    Seed 491: 3 replicas, 0 down. A quick commit needs 3, and a slow one 2.
+    Delay 20ms, jitter 3ms, clock error 2ms, loss 0%.
+
+    Winners
+    lot  stock  reserve  price  buyer             missed the close  turned away
+      1  Ewe       $100   $500  paddle 101, ring                 0            0
+
+    Slow path
+    entry  from    request                        result     took  why
+        1  ring    paddle 102 bids $500 on lot 1  leading  55.7ms  histories differed
+        2  barn 1  paddle 201 bids $500 on lot 1  outbid   74.9ms  histories differed
+        3  ring    paddle 101 bids $500 on lot 1  leading  68.5ms  late, restamped
+    3 of 4 took the slow path.
+
+    Time spent holding
+    replica     released   mean  longest   total
+    leader             4  6.2ms    9.4ms  25.0ms
+    follower 1         4  5.5ms    8.9ms  21.9ms
+    follower 2         4  7.1ms    9.7ms  28.4ms
+
+    Gateways
+    gateway  quick  slow  mean stamp ahead  mean commit
+    ring         1     2            17.2ms       52.4ms
+    barn 1       0     1            28.9ms       74.9ms
+    barn 2       0     0                 -            -
+    barn 3       0     0                 -            -
+
+    Last call
+    0 bids were turned away.
+    From a hammer until the ring learned the result: mean 110.8ms, longest 110.8ms.
+
+    Committed order
+    entry  from    request                        result     took  path
+        1  ring    paddle 102 bids $500 on lot 1  leading  55.7ms  slow
+        2  barn 1  paddle 201 bids $500 on lot 1  outbid   74.9ms  slow
+        3  ring    paddle 101 bids $500 on lot 1  leading  68.5ms  slow
+        4  ring    close lot 1                    sold     33.0ms  quick
+
+    """
+  with_tool(() => {
+    expect replay(record, "run --last-call --seed 491 --log") == CommandResult { stdout }
+  })
+}
+
+test "the first of two equal bids loses if it's ordered after the close" with scenarios {
+  lines = "1998ms bid 1 ring 101 500\n1999ms bid 1 ring 102 500\n2s hammer 1\n"
+  with_tool(() => {
+    expect ewe_sold(lines, "--seed 10") == "$500; paddle 102, ring; 1"
+  })
+}
+
+test "between gateways, the later of two equal bids wins if it's ordered first" with scenarios {
+  lines = "1s bid 1 3 401 500\n1010ms bid 1 ring 101 500\n2s hammer 1\n"
+  with_tool(() => {
+    expect ewe_sold(lines, "--last-call --delay 30ms {calm}") == "$500; paddle 101, ring; 0; 0"
+  })
+}
+
 // The cells of the table that has this title, without its header.
 fn table_rows(printed: Str, title: Str) -> List<List<Text>> {
   var rows = List<List<Text>>()
