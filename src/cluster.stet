@@ -439,6 +439,26 @@ pub proof fn winners_are_right(cluster: Cluster, gateway: Gateway) {
   prove order == cluster.leader.auction.order
 }
 
+// Nobody loses a lot to a bid that's no higher and that their own gateway took after theirs, so
+// long as theirs is ordered before the close. A gateway numbers its requests as it takes them.
+pub proof fn no_bid_loses_to_a_later_one(cluster: Cluster, close: Placement, mine: Placement) {
+  require is_in(close, cluster.leader.log), is_in(mine, cluster.leader.log)
+  require every at in 0..=mine.position {
+    cluster.leader.log[at].entry.command != close.entry.command
+  }
+
+  require close.entry.command is :close(lot) and lot < cluster.leader.auction.reserves.size
+
+  claim if close.outcome is :closed(some(winner))
+      and mine.entry.command is :bid(bid)
+      and bid.lot == winner.bid.lot
+      and bid.dollars >= winner.bid.dollars {
+    cluster.leader.log.get(winner.position) is some(theirs)
+      and (theirs.entry.id.gateway != mine.entry.id.gateway
+        or theirs.entry.id.number <= mine.entry.id.number)
+  }
+}
+
 // By the time that a last call's closing entry is placed, every bid taken on its lot is in the log.
 proof fn close_follows_bid(cluster: Cluster, close: Entry, sent: Entry, lot: Lot) {
   require cluster.has_last_call, was_placed(close, cluster.gateways), closes(close.command, lot)

@@ -2,7 +2,7 @@
 // reading for every step. The checks compare whole logs, and don't rely on the nodes' digests.
 import random
 import ./auction { Bid }
-import ./entry { Entry }
+import ./entry { Entry, RequestId }
 import ./messages { ring }
 import ./samples { at_ms, stamped }
 
@@ -63,18 +63,20 @@ fn heal(edit cluster: Cluster) {
   }
 }
 
-// The winning bid, from SPEC.md's words alone.
+// The winning bid, from the words of SPEC.md and NOTES.md alone.
 fn model_winner(order: [Entry], lot: Size) -> Bid? {
-  var valid = List<Bid>()
+  var valid = List<(RequestId, Bid)>()
   for entry in order {
     if entry.command == :close(lot) { break }
     if entry.command is :bid(bid) and bid.lot == lot and bid.dollars >= reserves[lot] {
-      valid.push(bid)
+      valid.push((entry.id, bid))
     }
   }
 
-  highest = try valid.map(bid => bid.dollars).max()
-  valid.first_where(bid => bid.dollars == highest)
+  highest = try valid.map(((_, bid)) => bid.dollars).max()
+  equals = valid.filter(((_, bid)) => bid.dollars == highest)
+  gateway = equals[0].0.gateway
+  equals.filter(((id, _)) => id.gateway == gateway).min_by(((id, _)) => id.number).map(it => it.1)
 }
 
 // Takes one step of the adversary's choice, or returns a command to place and its gateway.

@@ -207,6 +207,47 @@ fn check_last_calls(setup: Setup, planned: Sale) {
   }
 }
 
+// Who would get a lot of a jumbled sale, were it to close after these entries. This goes by the
+// sale's own record of who bid first, and not by the numbers that the gateways give.
+fn model_winner(planned: Sale, log: [Placement], lot: Lot) -> Bid? {
+  var valid = List<(Size, Bid)>()
+  for placement in log {
+    if placement.entry.command == :close(lot) { break }
+    if placement.entry.command is :bid(bid) and bid.lot == lot and bid.dollars >= 100 {
+      valid.push((placement.entry.id.gateway, bid))
+    }
+  }
+
+  highest = try valid.map(((_, bid)) => bid.dollars).max()
+  (gateway, _) = try valid.first_where(((_, bid)) => bid.dollars == highest)
+  for command in planned.commands() {
+    if command is :bid(bid) and bid.dollars == highest and valid.has((gateway, bid)) { return bid }
+  }
+
+  panic("every entry was placed")
+}
+
+test "under any conditions, a gateway's equal bids lead and win in the order that it took them" (
+  seed: Int,
+  scales: (Scale, Scale, Scale),
+  loss: Loss,
+  barns: Few,
+  has_last_call: Bool,
+) {
+  (delay, jitter, clock_error) = (scales.0.span, scales.1.span, scales.2.span)
+  conditions = Conditions { delay, jitter, clock_error, loss }
+  planned = jumbled_sale(seed, barns, delay + jitter)
+  log = run(Setup { ..three, seed, barns, conditions, has_last_call }, planned).log
+  for at, placement in log {
+    match placement.entry.command {
+      :bid(bid) => expect (placement.outcome == :leading)
+        == (model_winner(planned, log[..=at], bid.lot) == bid)
+      :close(lot) => expect placement.outcome is :closed(winner)
+        and winner?.bid == model_winner(planned, log, lot)
+    }
+  }
+}
+
 // Each of these barns signs off at the very moment of its last bid, which can't have committed.
 fn with_signoffs(planned: Sale, barns: Size) -> Sale {
   var actions = planned.actions
