@@ -10,7 +10,8 @@
    place, whatever any clock says.
 2. A bid commits quickly only if a large quorum, with the leader in it, has the same history.
    Otherwise it commits only when a majority has the leader's order.
-3. Each lot goes to the highest valid bid committed before its closing entry.
+3. Each lot goes to a highest valid bid ordered before its closing entry, and never to one whose
+   gateway took an equal bid earlier that's also ordered before that close.
 4. A replica releases the bids that it holds in deadline order, and none before its deadline.
 5. My bid is entered once, as I placed it, however late it is and however often it's sent. Or else a
    last call turns it away, and it's never entered.
@@ -28,8 +29,11 @@
 - The leader is fixed and stays up. Followers may be down.
 - A large quorum is more than half of every majority, so that a successor could recover a quick
   commit.
-- A valid bid is for a lot in the catalog, at or above its reserve. There's no minimum raise, and of
-  two equal bids the earlier in the committed order wins.
+- A valid bid is for a lot in the catalog, at or above its reserve. There's no minimum raise.
+- Of a lot's highest valid bids before the close, the first in the order settles which gateway has
+  the buyer. Of that gateway's bids among them, the one that it took first wins.
+- A bid's result is "leading" if it would win were its lot to close right after it. Earlier entries
+  keep their results, so two equal bids may both be "leading".
 - Without a last call, the hammer places the closing entry at once, and only the committed order
   counts. A bid placed before the hammer can miss the close, and one placed after it can win.
 - The replicas take a closing entry from any gateway, though only the ring sends one.

@@ -131,8 +131,9 @@ These hold for any clock readings, however packets are delayed, reordered, lost 
 - **Quorums are real.** Every commit has the leader's reply. After a quick one, a large quorum holds
   the order up to that entry, and keeps it, barring such a collision. After a slow one, a majority
   has confirmed the order up to there, whatever the digests do.
-- **The highest bid ordered before the close wins,** if it's at or above the reserve. Of equal bids,
-  the first in the order wins. A lot goes unsold only if there's no such bid.
+- **The highest bid ordered before the close wins,** if it's at or above the reserve. A lot goes
+  unsold only if there's no such bid. If several are equal, the first in the order settles the
+  gateway, and the one of them that this gateway took first wins.
 - **Every replica's log is in deadline order,** with ties by gateway and then by the order of
   sending. A restamped entry goes by its new deadline.
 - **Nothing is released early.** A replica holds an entry until its own clock reaches the deadline,
@@ -156,8 +157,9 @@ These hold for any clock readings, however packets are delayed, reordered, lost 
 
 ## Where the proofs stop
 - The order isn't always the one in which bids were placed, so delay, loss and clock error can
-  change who wins. A bid placed after the hammer can win, and so can the later of two equal bids.
-  Without a last call, a higher bid placed before the hammer can lose.
+  change who wins. A bid placed after the hammer can win. Without a last call, a higher bid placed
+  before the hammer can lose, and so can an equal one that the winner's gateway took first.
+- Between gateways, nothing can tell who was first, so the later of two equal bids may still win.
 - They say what can't happen, not that anything will, or how soon. So the ring may still wait for a
   barn that has signed off, while that barn's bids commit and its word is on the way.
 - Nodes are taken to be honest and to keep their memory, and the leader never changes.

@@ -1,7 +1,7 @@
 // All of the nodes, and the packets between them. Its driver chooses what happens next and what
 // the node's clock reads, but can't forge a packet. So the claims here hold for every pattern of
 // delay, loss, duplication and clock error.
-import ./auction { Bid, Command, Dollars, Lot, bids_on, closes, is_highest }
+import ./auction { Bid, Command, Dollars, Lot, bids_on, closes, is_winner }
 import ./entry { Entry, History, breaks_sha256, digest_fixes_the_log, is_in_order }
 import ./estimator { Percentile }
 import ./follower { Follower }
@@ -427,12 +427,12 @@ proof fn count_voters(
 pub proof fn winners_are_right(cluster: Cluster, gateway: Gateway) {
   require cluster.gateways.has(gateway)
 
-  spec order = cluster.leader.log.map(placement => placement.entry.command)
+  spec order = entries_of(cluster.leader.log)
   spec reserves = cluster.leader.auction.reserves
   claim every receipt in gateway.receipts {
     if receipt.commit.placement.entry.command is :close(lot) and lot < reserves.size {
       receipt.commit.placement.outcome is :closed(winner)
-        and is_highest(winner, order[..receipt.commit.placement.position], lot, reserves[lot])
+        and is_winner(winner, order[..receipt.commit.placement.position], lot, reserves[lot])
     }
   }
 

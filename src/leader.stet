@@ -1,6 +1,6 @@
 // The leader: the replica whose log decides the order. It restamps the entries that arrive late,
 // runs the auction, and tells the followers what it has put at each position.
-import ./auction { Auction, Dollars, is_highest }
+import ./auction { Auction, Dollars, is_winner }
 import ./entry { Entry, History, Rank, RequestId, add_appends, is_in_order }
 import ./hold { Hold }
 import ./messages {
@@ -43,11 +43,11 @@ pub type Leader {
   claim every at in 0..@log.size { @log[at].history.is_of(entries_of(@log)[..=at]) }
   // The auction has seen the log and nothing else, and each closing entry names the right winner.
   claim @auction.order.size == @log.size
-  claim every at in 0..@log.size { @auction.order[at] == @log[at].entry.command }
+  claim every at in 0..@log.size { @auction.order[at] == @log[at].entry }
   claim every at in 0..@log.size {
     if @log[at].entry.command is :close(lot) and lot < @auction.reserves.size {
       @log[at].outcome is :closed(winner)
-        and is_highest(winner, @auction.order[..at], lot, @auction.reserves[lot])
+        and is_winner(winner, @auction.order[..at], lot, @auction.reserves[lot])
     }
   }
   // The log only grows, whatever the clock reads.
@@ -140,7 +140,7 @@ fn Leader.release_next(edit self, now: Moment) -> Placement? {
   entry = try @hold.release(now)
   @history.add(entry)
   proof add_appends(old @history, @history, entries_of(@log), entry)
-  outcome = @auction.apply(entry.command)
+  outcome = @auction.apply(entry)
   placement = Placement { position: @log.size, entry, history: @history, outcome }
   @requests[entry.id] = :placed(placement.position)
   @log.push(placement)

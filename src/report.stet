@@ -44,7 +44,7 @@ pub fn winners(setup: Setup, sale: Sale, run: Run) -> Text {
     (:close(lot), :closed(winner)) = (placement.entry.command, placement.outcome) else continue
     listing = sale.catalog[lot]
     (price, buyer) = if winner is some(best) {
-      (money(best.bid.dollars), describe_buyer(best, run))
+      (money(best.bid.dollars), describe_buyer(best))
     } else {
       ("-", "not sold")
     }
@@ -64,8 +64,8 @@ pub fn winners(setup: Setup, sale: Sale, run: Run) -> Text {
   format_table(rows, [:right, :left, :right, :right, :left, :right, :right])
 }
 
-fn describe_buyer(best: Best, run: Run) -> Text {
-  "paddle {best.bid.paddle}, {gateway_name(run.log[best.position].entry.id.gateway)}"
+fn describe_buyer(best: Best) -> Text {
+  "paddle {best.bid.paddle}, {gateway_name(best.id.gateway)}"
 }
 
 fn slow_path(run: Run) -> Text {
