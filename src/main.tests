@@ -753,6 +753,69 @@ test "between gateways, the later of two equal bids wins if it's ordered first" 
   })
 }
 
+// The ring stamps 15ms ahead, and the barns 30ms, 40ms and 50ms.
+test "bids with equal deadlines are ordered by gateway, and all commit quickly" with scenarios {
+  record = """
+    lot 100 Ewe
+    1s bid 1 3 401 500
+    1010ms bid 1 2 301 500
+    1020ms bid 1 1 201 500
+    1035ms bid 1 ring 101 500
+    2s hammer 1
+
+    """
+  stdout = """
+    Seed 1: 3 replicas, 0 down. A quick commit needs 3, and a slow one 2.
+    Delay 30ms, jitter 0s, clock error 0s, loss 0%.
+
+    Winners
+    lot  stock  reserve  price  buyer             missed the close
+      1  Ewe       $100   $500  paddle 101, ring                 0
+
+    Slow path
+    0 of 5 took the slow path.
+
+    Time spent holding
+    replica     released   mean  longest  total
+    leader             5  0.0ms    0.0ms  0.0ms
+    follower 1         5  0.0ms    0.0ms  0.0ms
+    follower 2         5  0.0ms    0.0ms  0.0ms
+
+    Gateways
+    gateway  quick  slow  mean stamp ahead  mean commit
+    ring         2     0            15.0ms       30.0ms
+    barn 1       1     0            30.0ms       60.0ms
+    barn 2       1     0            40.0ms       80.0ms
+    barn 3       1     0            50.0ms      100.0ms
+
+    Committed order
+    entry  from    request                        result      took  path
+        1  ring    paddle 101 bids $500 on lot 1  leading   30.0ms  quick
+        2  barn 1  paddle 201 bids $500 on lot 1  outbid    60.0ms  quick
+        3  barn 2  paddle 301 bids $500 on lot 1  outbid    80.0ms  quick
+        4  barn 3  paddle 401 bids $500 on lot 1  outbid   100.0ms  quick
+        5  ring    close lot 1                    sold      30.0ms  quick
+
+    """
+  with_tool(() => {
+    expect replay(record, "run --delay 30ms {calm} --log") == CommandResult { stdout }
+  })
+}
+
+test "the ring's bid or close comes before a barn's bid with the same deadline" with scenarios {
+  (lines, options, sold) = each(
+    (
+      "1015ms bid 1 ring 101 500\n2s hammer 1\n",
+      "--last-call {calm}",
+      "$500; paddle 101, ring; 0; 0",
+    ),
+    ("1015ms hammer 1\n", "{calm}", "-; not sold; 1"),
+  )
+  with_tool(() => {
+    expect ewe_sold("1s bid 1 1 201 500\n{lines}", "--delay 30ms {options}") == sold
+  })
+}
+
 // The cells of the table that has this title, without its header.
 fn table_rows(printed: Str, title: Str) -> List<List<Text>> {
   var rows = List<List<Text>>()
