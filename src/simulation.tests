@@ -307,6 +307,62 @@ test "word that's lost is sent again without a call, so a later hammer closes at
   expect result.closes == result.trips.map(trip => trip.took)
 }
 
+// With these delays, a jumbled sale's pauses often make two gateways' deadlines equal.
+table Tight | delay: Duration | pause: Duration {
+  instant   | 0s              | 4us
+  tiny      | 6us             | 4us
+  round     | 30ms            | 20ms
+}
+
+test "on a steady network, entries are ordered as they were stamped, and all commit quickly" (
+  seed: Int,
+  tight: Tight,
+  barns: Few,
+  has_last_call: Bool,
+) {
+  conditions = Conditions { ..calm, delay: tight.delay }
+  setup = Setup { ..three, barns, conditions, has_last_call }
+  receipts = run(setup, jumbled_sale(seed, barns, tight.pause)).trips.map(trip => trip.receipt)
+  expect receipts.map(it => (it.sent.deadline, it.sent.id.gateway, it.sent.id.number)).is_sorted()
+  expect receipts.all(receipt => receipt.commit.route == :quick and not receipt.was_restamped())
+}
+
+test "with true clocks, an entry that reaches a replica by its deadline is on time there" (
+  seed: Int,
+  tight: Tight,
+  jitter: Few,
+  loss: Loss,
+  has_last_call: Bool,
+) {
+  conditions = Conditions { delay: tight.delay, jitter: jitter * 1us, clock_error: 0s, loss }
+  setup = Setup { ..three, seed, barns: 3, percentile: 50, conditions, has_last_call }
+  planned = jumbled_sale(seed, 3, tight.pause)
+  var simulation = Simulation(setup, planned)
+  while not simulation.has_settled(planned.actions.size) {
+    next = simulation.agenda.peek() else panic("a tick is always scheduled")
+    if next.event is :arrive(ticket) { check_on_time(simulation.cluster, ticket, next.at) }
+    simulation.advance()
+  }
+
+  for trip in simulation.trips {
+    sent = trip.receipt.sent
+    if trip.receipt.was_restamped() {
+      expect simulation.arrivals[(:leader, sent.id)] > sent.deadline
+    }
+  }
+}
+
+// If this packet brings an entry by its deadline, the replica's log has yet to pass it.
+fn check_on_time(nodes: Cluster, ticket: Ticket, now: Moment) {
+  (entry, passed) = match nodes.in_flight[ticket] {
+    :to_leader(:submit(sent)) => (sent, nodes.leader.hold.passed)
+    :to_follower(follower, :submit(sent)) => (sent, nodes.followers[follower].hold.passed)
+    else => return
+  }
+
+  if now <= entry.deadline and passed is some(last) { expect last < entry.rank() }
+}
+
 test "no replica sleeps past a deadline, even if its clock jumps, and all end up with one log" (
   seed: Int,
   clock_error: Scale,
