@@ -24,6 +24,7 @@
    waits for it.
 10. A signoff changes nothing without a last call, and a sale with no signoff prints what it did
     before there were any.
+11. When clocks have no error, an entry that reaches the leader by its deadline is never restamped.
 
 ## Other rules
 - The leader is fixed and stays up. Followers may be down.
@@ -43,6 +44,8 @@
   very last Moment can make the leader panic. The simulator's clocks are at most an hour out.
 - A gateway's deadline is always ahead of its own clock, and never before its previous deadline.
   Equal deadlines are ordered by gateway, with the ring first, and then by the order of sending.
+- A bid or close that reaches a replica just as its deadline comes is on time there, and takes its
+  place by that rule.
 - A bid that misses its deadline keeps its stamp if nothing later has been released yet.
 - With one replica, every commit is quick, even of a bid that was restamped.
 - Winners are listed in the order that their lots closed, which may not be the catalog's.

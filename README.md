@@ -28,7 +28,7 @@ so a short sale sees few of their errors, and a long one shows the trend better:
     delay  jitter  clock error  quick  slow  restamped  missed the close  mean hold  mean commit
      20ms     3ms           0s   2898   202         18                55      7.0ms       60.7ms
      20ms     3ms          2ms   2906   194         14                57      7.1ms       61.0ms
-     20ms     3ms         20ms   2454   646         15                59     20.0ms       80.5ms
+     20ms     3ms         20ms   2420   680         26                59     19.8ms       80.6ms
      20ms     3ms        200ms   1326  1774         58               359    212.9ms      321.9ms
 
 A bid **missed the close** if it was ordered after its lot's closing entry, whenever it was placed.
@@ -105,7 +105,7 @@ learns the result under "Last call", and `sweep` gives its mean as "mean close".
 | none, so no last call | 37ms | |
 | `--last-call` | 125ms | 173ms |
 | `--last-call --clock-error 200ms` | 640ms | 1.3s |
-| `--last-call --loss 10` | 427ms | 968ms |
+| `--last-call --loss 10` | 421ms | 940ms |
 | `--last-call --loss 50` | 4.4s | 8.3s |
 
 The ring never gives up on a barn, so the slowest one sets the time, until it signs off.
@@ -176,6 +176,8 @@ These hold for any clock readings, however packets are delayed, reordered, lost 
 - Whether a bid is told that it's leading, outbid, below the reserve or too late.
 - Each node is given its own bids, packets and clock, and a replica is woken at each deadline. A bid
   comes before a call that reaches its barn at the same moment.
+- When clocks have no error, an entry that reaches a replica by its deadline, even just as it comes,
+  is on time there, and the leader doesn't restamp it.
 - The options, reading a sale file, the delay estimates, the simulated network and clocks, the
   timings, the reasons for slow commits, and the printed tables.
 

@@ -816,6 +816,18 @@ test "the ring's bid or close comes before a barn's bid with the same deadline" 
   })
 }
 
+// The leader's clock is the fastest, so both entries are stamped for the very moment of the hammer.
+test "with no delay, a close that follows a last call still takes its place by the rule"
+    with scenarios {
+  record = "lot 100 Ewe\nlot 100 Ram\n1s bid 2 1 201 500\n1s hammer 1\n2s hammer 2\n"
+  with_tool(() => {
+    printed = replay(record, "run --last-call --delay 0s --jitter 0s --log").stdout
+    expect table_rows(printed, "Committed order").map(row => row[2])
+      == ["close lot 1", "paddle 201 bids $500 on lot 2", "close lot 2"]
+    expect not printed.contains("restamped")
+  })
+}
+
 // The cells of the table that has this title, without its header.
 fn table_rows(printed: Str, title: Str) -> List<List<Text>> {
   var rows = List<List<Text>>()

@@ -35,9 +35,11 @@ pub data Run {
 
 type Event = act(Action) | arrive(Ticket) | alarm(Replica) | tick | step_clock(Node)
 
-data Scheduled { at: Moment, sequence: Int, event: Event }
+data Scheduled { at: Moment, may_release: Bool, sequence: Int, event: Event }
 
-fn is_sooner(a: Scheduled, b: Scheduled) -> Bool { (a.at, a.sequence) < (b.at, b.sequence) }
+fn is_sooner(a: Scheduled, b: Scheduled) -> Bool {
+  (a.at, a.may_release, a.sequence) < (b.at, b.may_release, b.sequence)
+}
 
 data Departure { true_time: Moment, clock: Moment }
 
@@ -114,8 +116,23 @@ fn Simulation.has_settled(self, commands: Size) -> Bool {
 }
 
 fn Simulation.schedule(edit self, wait: Duration, event: Event) {
-  @agenda.push(Scheduled { at: @now + wait, sequence: @next_sequence, event }, is_sooner)
+  at = @now + wait
+  may_release = @may_release(event, at)
+  @agenda.push(Scheduled { at, may_release, sequence: @next_sequence, event }, is_sooner)
   @next_sequence += 1
+}
+
+// Whether this event lets a replica release what's due. Such events go last in their microsecond,
+// after all that can bring an entry in time. So an entry that just meets its deadline is held
+// before any other is released, and takes its place by rank.
+fn Simulation.may_release(self, event: Event, at: Moment) -> Bool {
+  :arrive(ticket) = event else return event is :alarm(_)
+  match @cluster.in_flight[ticket] {
+    :to_gateway(_, _) => false
+    :to_leader(:submit(entry)) | :to_follower(_, :submit(entry)) =>
+      entry.deadline < at - @setup.conditions.clock_error  // It's late by any clock.
+    else => true
+  }
 }
 
 fn Simulation.advance(edit self) {
@@ -123,7 +140,7 @@ fn Simulation.advance(edit self) {
   @now = next.at
   match next.event {
     :act(action) => @act(action)
-    :arrive(ticket) => @arrive(ticket)
+    :arrive(ticket) => @arrive(ticket, next.may_release)
     :alarm(replica) => @release_due(replica)
     :tick => @tick()
     :step_clock(node) => @step_clock(node)
@@ -161,7 +178,7 @@ fn Simulation.step_gateway(edit self, gateway: Size, input: Input) -> Bool {
   after > before
 }
 
-fn Simulation.arrive(edit self, ticket: Ticket) {
+fn Simulation.arrive(edit self, ticket: Ticket, may_release: Bool) {
   packet = @cluster.in_flight[ticket]
   match destination(packet) {
     :replica(replica) => {
@@ -170,7 +187,7 @@ fn Simulation.arrive(edit self, ticket: Ticket) {
       }
 
       @step(:replica(replica), :deliver(ticket))
-      @release_due(replica)
+      if may_release { @release_due(replica) } else { @set_alarm(replica) }
     }
     :gateway(gateway) => {
       known = @cluster.gateways[gateway].receipts.size
@@ -189,9 +206,10 @@ fn Simulation.record_trip(edit self, receipt: Receipt) {
   if receipt.sent.command is :close(lot) { @closes.push(@now - @hammers[lot]) }
 }
 
-// Lets a replica release what's due, and sets an alarm for when its clock will reach the next
-// deadline. An alarm that's out of date is harmless, since the replica reads its clock again.
+// Lets a replica release what's due. An alarm that's out of date is harmless, since the replica
+// reads its clock again.
 fn Simulation.release_due(edit self, replica: Replica) {
+  if @alarms.get(replica) == @now { _ = @alarms.swap_remove(replica) }
   tickets = @cluster.step(:release(replica), @world.clock(:replica(replica), @now))
   for ticket in tickets {
     if released_request(@cluster.in_flight[ticket]) is some(id) {
@@ -200,8 +218,13 @@ fn Simulation.release_due(edit self, replica: Replica) {
   }
 
   @transmit(:replica(replica), tickets)
+  @set_alarm(replica)
+}
+
+// Sets an alarm for when the replica's clock will reach its next deadline, or for now if it has.
+fn Simulation.set_alarm(edit self, replica: Replica) {
   deadline = @cluster.next_deadline(replica) else return
-  wait = deadline - @world.clock(:replica(replica), @now)
+  wait = max(deadline - @world.clock(:replica(replica), @now), 0s)
   if @alarms.put(replica, @now + wait) != @now + wait { @schedule(wait, :alarm(replica)) }
 }
 
@@ -214,7 +237,7 @@ fn Simulation.tick(edit self) {
 
 fn Simulation.step_clock(edit self, node: Node) {
   @schedule(@world.step_clock(node), :step_clock(node))
-  if node is :replica(replica) { @release_due(replica) }
+  if node is :replica(replica) { @set_alarm(replica) }
 }
 
 fn Simulation.step(edit self, node: Node, input: Input) {
