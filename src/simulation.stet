@@ -141,7 +141,11 @@ fn Simulation.advance(edit self) {
   match next.event {
     :act(action) => @act(action)
     :arrive(ticket) => @arrive(ticket, next.may_release)
-    :alarm(replica) => @release_due(replica)
+    :alarm(replica) => {
+      // This one is spent, so another may be set for the same microsecond.
+      if @alarms.get(replica) == @now { _ = @alarms.swap_remove(replica) }
+      @release_due(replica)
+    }
     :tick => @tick()
     :step_clock(node) => @step_clock(node)
   }
@@ -209,7 +213,6 @@ fn Simulation.record_trip(edit self, receipt: Receipt) {
 // Lets a replica release what's due. An alarm that's out of date is harmless, since the replica
 // reads its clock again.
 fn Simulation.release_due(edit self, replica: Replica) {
-  if @alarms.get(replica) == @now { _ = @alarms.swap_remove(replica) }
   tickets = @cluster.step(:release(replica), @world.clock(:replica(replica), @now))
   for ticket in tickets {
     if released_request(@cluster.in_flight[ticket]) is some(id) {
