@@ -7,7 +7,8 @@ A simulator of a livestock auction whose replicas agree on the order of bids by 
 2. Each **replica** holds the bid until its own clock reaches the deadline, appends it to its log,
    and replies with a digest of its history.
 3. If a large quorum's histories match the leader's (3 of 3, 4 of 5, 6 of 7), the bid commits
-   **quickly**, in one round trip.
+   **quickly**. That can take just one round trip and the hold. But "quick" says only that the
+   histories matched, even if the bid was sent again, so it can take longer than a slow commit.
 4. The **leader** restamps a bid that arrives after a later one was released, and sends its order
    to the followers. A bid commits **slowly** once a majority has that order.
 

@@ -232,6 +232,16 @@ test "the log calls an entry slow just when the slow-path table lists it" with s
   })
 }
 
+test "a request that was sent again can be quick, and outlast every slow one" with scenarios {
+  with_tool(() => {
+    order = table_rows(run_command("run --loss 10 --log").stdout, "Committed order")
+    expect order[179][4..].join(" ") == "515.4ms quick"
+    slow = order.filter(row => row[5] == "slow")
+    expect slow.size == 145
+    expect slow.all(row => row[4].trim_suffix("ms").to_float() is some(ms) and ms < 515.4)
+  })
+}
+
 test "the heading gives the cluster and the network that were asked for" with scenarios {
   network = "--delay 11ms --jitter 6ms --clock-error 4ms --loss 15"
   with_tool(() => {
