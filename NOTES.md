@@ -67,7 +67,8 @@
   reaches it. Then it sends word, and repeats that at each tick in place of its probes, since the
   ring doesn't reply.
 - A signoff needs no lot, so it may come before the first is listed.
-- If word of a signoff lets several lots close at once, they close in the order of their hammers.
+- If word of a signoff frees several lots at once, the ring places their closes in the order of
+  their hammers. Any of those may be restamped, so the lots may close in another order.
 - In a sale file, any run of spaces or tabs parts two words, and those at either end of a line are
   ignored, even before a #. A number is digits alone. A lot needs a title, in UTF-8.
 - A sale file with no lots is refused without a line number.

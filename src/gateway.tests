@@ -161,7 +161,7 @@ test "once it has word, the ring neither calls a barn nor waits for it" {
   expect requests(gateway.receive(:finished(3, 0), at_ms(0))) == [:close(0)]
 }
 
-test "one word closes every lot that waited only for that barn, in the order of their hammers" {
+test "one word places every close that waited only for that barn, in the order of the hammers" {
   var gateway = Gateway(ring, 2, 95, barn_count: 1, has_last_call: true)
   bid = gateway.place(bid_on(4), at_ms(0))
   for lot in [0, 3, 4, 1, 2] { _ = gateway.place(:close(lot), at_ms(0)) }

@@ -135,7 +135,8 @@ fn Gateway.word_of_signoff(self) -> List<Packet> {
   if @has_left() { [:to_gateway(ring, :signed_off(@number))] } else { [] }
 }
 
-// The ring stops waiting for a barn. The lots that this frees close in the order of their hammers.
+// The ring stops waiting for a barn, and places the closes that this frees in the order of their
+// hammers. The leader may still restamp any of them.
 fn Gateway.excuse(edit self, barn: Size, now: Moment) -> List<Packet> {
   proved require @heard.has(:signed_off(barn))
 

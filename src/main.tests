@@ -601,6 +601,17 @@ test "word of a signoff cuts short a last call that's under way" with scenarios 
   })
 }
 
+test "lots that one signoff frees leave hammer order if a close is restamped" with scenarios {
+  record =
+    "lot 100 Ewe\n".repeat(3) + "990ms signoff 1\n1s hammer 1\n1001ms hammer 2\n1002ms hammer 3\n"
+  with_tool(() => {
+    printed = replay(record, "run --last-call --barns 1 --seed 2").stdout
+    expect table_rows(printed, "Winners").map(row => row[0]) == ["2", "3", "1"]
+    expect table_rows(printed, "Slow path")[2]
+      == ["3", "ring", "close lot 1", "not sold", "66.2ms", "late, restamped"]
+  })
+}
+
 test "without a last call, signoffs change nothing" with scenarios {
   stdout = """
     delay  jitter  clock error  quick  slow  restamped  missed the close  mean hold  mean commit
