@@ -60,8 +60,10 @@ expect_line '^ *20ms +0s +0s +186 +0 '
 
 # Output that can't be written exits with 3.
 if [ -c /dev/full ]; then
-  status=0
-  "$PROGRAM" run > /dev/full 2> out || status=$?
-  [ "$status" -eq 3 ]
-  expect_line '^bids: output was lost'
+  for arguments in run sweep --help 'run --help' 'sweep -h' help 'help run'; do
+    status=0
+    "$PROGRAM" $arguments > /dev/full 2> out || status=$?
+    [ "$status" -eq 3 ] || { echo "'$arguments' exited with $status"; exit 1; }
+    expect_line '^bids: output was lost'
+  done
 fi
