@@ -92,6 +92,14 @@ fn sweep(options: Options, chosen: SweepOptions, planned: sale.Sale) -> Text {
 }
 
 fn main() -> u8 {
+  // Lost output exits with 3. All of it goes through the one call that can tell, so the library
+  // that reads the options is never left to print the help.
+  claim if io.write_stdout failed { result == 3 }
+  claim if result == 0 { io.write_stdout returned _ }
+  claim never uses Stdout except [io.write_stdout, cli.read, cli.report]
+  claim before cli.read<Options>(prints_help: prints) { not prints }
+  claim before cli.report(e) { e.reason != :help }
+
   options = cli.read<Options>("bids") catch e { return cli.report(e) }
   planned = options.planned_sale() catch e { return io.report(2, "bids: --sale: {e}") }
   text = output(options, planned)
