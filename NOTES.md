@@ -25,6 +25,7 @@
 10. A signoff changes nothing without a last call, and a sale with no signoff prints what it did
     before there were any.
 11. When clocks have no error, an entry that reaches the leader by its deadline is never restamped.
+12. Lost output exits with 3.
 
 ## Other rules
 - The leader is fixed and stays up. Followers may be down.

@@ -45,7 +45,7 @@ A million bids take about 10 seconds and 2 GB. With 90% loss, each takes some 30
 long sale is also much slower with a `--delay` of minutes, since a repair makes a follower hash its
 unconfirmed entries again.
 
-A wrong option or sale file exits with 2, and lost output with 3.
+A wrong option or sale file exits with 2, and lost output with 3, even if it's only the help.
 
 ## Replaying a sale
 `--sale FILE` replaces the made-up sale, in `run` or `sweep`:
@@ -156,6 +156,9 @@ These hold for any clock readings, however packets are delayed, reordered, lost 
   the hammer, and a barn when it hears the call or signs off. A bid that's turned away sends nothing
   and changes nothing.
 
+Of the command itself, it's proved that **if writing the report or the help fails, it exits with 3,**
+and that it exits with 0 only once its output is written.
+
 ## Where the proofs stop
 - The order isn't always the one in which bids were placed, so delay, loss and clock error can
   change who wins. A bid placed after the hammer can win. Without a last call, a higher bid placed
@@ -165,7 +168,7 @@ These hold for any clock readings, however packets are delayed, reordered, lost 
   barn that has signed off, while that barn's bids commit and its word is on the way.
 - Nodes are taken to be honest and to keep their memory, and the leader never changes.
 - They don't rule out a crash, such as from an overflow or running out of memory.
-- They cover the nodes' rules, and not the simulator that drives them or what it prints.
+- They don't cover the simulator that drives the nodes, or the text that it prints.
 
 ## What's only tested
 - Every bid that's taken does commit, and every lot does close, while the leader and a majority are

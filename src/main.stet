@@ -100,9 +100,17 @@ fn main() -> u8 {
   claim before cli.read<Options>(prints_help: prints) { not prints }
   claim before cli.report(e) { e.reason != :help }
 
-  options = cli.read<Options>("bids") catch e { return cli.report(e) }
+  options = cli.read<Options>("bids", prints_help: false) catch e {
+    if e.reason != :help { return cli.report(e) }
+    return print(e.help.map(line => "{line}\n").join(""))
+  }
+
   planned = options.planned_sale() catch e { return io.report(2, "bids: --sale: {e}") }
-  text = output(options, planned)
+  print(output(options, planned))
+}
+
+// Returns the exit code.
+fn print(text: Str) -> u8 {
   io.write_stdout(text) catch e { return io.report(3, "bids: output was lost: {e}") }
   0
 }

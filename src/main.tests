@@ -100,6 +100,20 @@ test "a sweep runs every combination" with scenarios {
   })
 }
 
+test "help is printed for the command that was given, and exits with 0" with scenarios {
+  (arguments, usage) = each(
+    ("--help", "[options] COMMAND"),
+    ("run --help", "run [options]"),
+    ("sweep -h", "sweep [options]"),
+  )
+  with_tool(() => {
+    result = run_command(arguments)
+    expect result.exit_code == 0 and result.stderr == ""
+    expect result.stdout.starts_with("usage: bids {usage}\n")
+    expect result.stdout.contains("\n  --seed N  ") and result.stdout.ends_with("\n  -h, --help\n")
+  })
+}
+
 test "options that make no sense are refused" with scenarios {
   (arguments, message) = each(
     (
