@@ -53,6 +53,17 @@ printf 'lot 100 Ewe\n0s signoff 1\n1s bid 1 3 401 100\n1s signoff 3\n1s hammer 1
 "$PROGRAM" run --sale sale.txt --last-call --replicas 9 --down 4 --loss 90 --winners > out
 expect_line 'paddle 401, barn 3 +0 +0$'
 
+# 100,000 equal bids from four gateways share one deadline, and the ring's are placed last.
+awk 'BEGIN {
+  print "lot 100 Ewe"
+  split("1000ms bid 1 3,1010ms bid 1 2,1020ms bid 1 1,1035ms bid 1 ring", from, ",")
+  for (at = 1; at <= 4; at++) for (paddle = 1; paddle <= 25000; paddle++) print from[at], paddle, 500
+  print "2s hammer 1"
+}' > sale.txt
+"$PROGRAM" run --sale sale.txt --delay 30ms --jitter 0s --clock-error 0s > out
+expect_line 'paddle 1, ring +0$'
+expect_line '^0 of 100001 took the slow path'
+
 # By default, a sweep has a header and 24 rows.
 "$PROGRAM" sweep > out
 [ "$(wc -l < out)" -eq 25 ]
