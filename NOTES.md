@@ -1,9 +1,9 @@
 # Notes
 
 ## Open questions
-- Is it right that a barn holds back word of its signoff until all of its bids have committed? The
-  ticket doesn't say when the word leaves. If it left at once, a close could overtake a bid that the
-  barn had just taken, against rule 7, or else would have to wait for the barn, against rule 9.
+- May a close be restamped though it meets its deadline, if it was waiting for a barn's bid with that
+  same deadline? This takes a last call, no delay and some clock error. The ring's entry would rank
+  first, against rule 7, so the close is restamped by 1us and the bid counts.
 
 ## Rules that must always hold
 1. Once my bid is committed, its place in the order never changes and nobody else is given that
@@ -65,8 +65,8 @@
   called after that. At each tick, the ring calls every barn that has neither answered nor
   sent word of a signoff.
 - A barn that has signed off still sends its bids again until they commit, and answers any call that
-  reaches it. Then it sends word, and repeats that at each tick in place of its probes, since the
-  ring doesn't reply.
+  reaches it. It holds back word of its signoff until they have all committed, and then repeats it
+  at each tick in place of its probes, since the ring doesn't reply.
 - A signoff needs no lot, so it may come before the first is listed.
 - If word of a signoff frees several lots at once, the ring places their closes in the order of
   their hammers. Any of those may be restamped, so the lots may close in another order.

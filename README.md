@@ -32,6 +32,10 @@ so a short sale sees few of their errors, and a long one shows the trend better:
      20ms     3ms         20ms   2420   680         26                59     19.8ms       80.6ms
      20ms     3ms        200ms   1326  1774         58               359    212.9ms      321.9ms
 
+If a lot's highest bids are equal, the first of them in the committed order settles which gateway
+has the buyer, and the one that this gateway took first wins. Between gateways, nothing can tell who
+was first, so the later of two equal bids may still win.
+
 A bid **missed the close** if it was ordered after its lot's closing entry, whenever it was placed.
 `run` gives one of three reasons for each slow commit:
 
@@ -162,8 +166,8 @@ and that it exits with 0 only once its output is written.
 ## Where the proofs stop
 - The order isn't always the one in which bids were placed, so delay, loss and clock error can
   change who wins. A bid placed after the hammer can win. Without a last call, a higher bid placed
-  before the hammer can lose, and so can an equal one that the winner's gateway took first.
-- Between gateways, nothing can tell who was first, so the later of two equal bids may still win.
+  before the hammer can lose, and so can an equal one that the winner's gateway took first. Of two
+  equal bids at different gateways, the later can win even with a last call.
 - They say what can't happen, not that anything will, or how soon. So the ring may still wait for a
   barn that has signed off, while that barn's bids commit and its word is on the way.
 - Nodes are taken to be honest and to keep their memory, and the leader never changes.

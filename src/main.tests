@@ -863,6 +863,14 @@ test "with no delay, a close that follows a last call still takes its place by t
   })
 }
 
+// As above, but the close waits for this bid, which is released and commits in that microsecond.
+test "with no delay, a close still follows a bid that its last call waited for" with scenarios {
+  lines = "1s bid 1 1 201 500\n1s hammer 1\n"
+  with_tool(() => {
+    expect ewe_sold(lines, "--last-call --delay 0s --jitter 0s") == "$500; paddle 201, barn 1; 0; 0"
+  })
+}
+
 // The cells of the table that has this title, without its header.
 fn table_rows(printed: Str, title: Str) -> List<List<Text>> {
   var rows = List<List<Text>>()
