@@ -1,8 +1,8 @@
 # Notes
 
 ## Open questions
-- May a close be restamped though it meets its deadline, if it was waiting for a barn's bid with that
-  same deadline? This takes a last call, no delay and some clock error. The ring's entry would rank
+- May a close be restamped though it meets its deadline, if it was waiting for a barn's bid with
+  the same deadline? This takes a last call, no delay and some clock error. The close would rank
   first, against rule 7, so the close is restamped by 1us and the bid counts.
 
 ## Rules that must always hold
@@ -22,8 +22,8 @@
 8. While the leader and a majority are up, every lot closes, once.
 9. Once the ring has word that a barn has signed off, it doesn't call that barn, and no lot's close
    waits for it.
-10. A signoff changes nothing without a last call, and a sale with no signoff prints what it did
-    before there were any.
+10. A signoff changes nothing without a last call, and the rules for signoffs change nothing in a
+    sale that has none.
 11. When clocks have no error, an entry that reaches the leader by its deadline is never restamped.
 12. Lost output exits with 3.
 

@@ -160,8 +160,8 @@ These hold for any clock readings, however packets are delayed, reordered, lost 
   the hammer, and a barn when it hears the call or signs off. A bid that's turned away sends nothing
   and changes nothing.
 
-Of the command itself, it's proved that **if writing the report or the help fails, it exits with 3,**
-and that it exits with 0 only once its output is written.
+Of the command itself, it's proved that **if writing the report or the help fails, it exits with
+3,** and that it exits with 0 only once its output is written.
 
 ## Where the proofs stop
 - The order isn't always the one in which bids were placed, so delay, loss and clock error can
