@@ -1,6 +1,6 @@
 // Sales with --last-call, in which every barn stays.
 import server/scenarios { CommandResult, run_command }
-import ../main { calm, replay, saturday, with_tool }
+import ../main { calm, ewe_sold, replay, saturday, with_tool }
 
 test "a last call waits for a barn's bid that the closing entry would overtake" with scenarios {
   stdout = """
@@ -40,6 +40,52 @@ test "the ring stops at the hammer, and each barn just after the call reaches it
     """
   with_tool(() => {
     expect replay(record, "run {calm} --last-call --winners") == CommandResult { stdout }
+  })
+}
+
+test "a farther barn has longer to bid" with scenarios {
+  record = "lot 100 Ewe\n2s hammer 1\n2040ms bid 1 3 401 600\n2040ms bid 1 1 201 700\n"
+  stdout = """
+    Seed 1: 3 replicas, 0 down. A quick commit needs 3, and a slow one 2.
+    Delay 30ms, jitter 0s, clock error 0s, loss 0%.
+
+    Winners
+    lot  stock  reserve  price  buyer               missed the close  turned away
+      1  Ewe       $100   $600  paddle 401, barn 3                 0            1
+
+    Slow path
+    0 of 2 took the slow path.
+
+    Time spent holding
+    replica     released   mean  longest  total
+    leader             2  0.0ms    0.0ms  0.0ms
+    follower 1         2  0.0ms    0.0ms  0.0ms
+    follower 2         2  0.0ms    0.0ms  0.0ms
+
+    Gateways
+    gateway  quick  slow  mean stamp ahead  mean commit
+    ring         1     0            15.0ms       30.0ms
+    barn 1       0     0                 -            -
+    barn 2       0     0                 -            -
+    barn 3       1     0            50.0ms      100.0ms
+
+    Last call
+    from    turned away                    after the hammer
+    barn 1  paddle 201 bids $700 on lot 1            40.0ms
+    1 bid was turned away.
+    From a hammer until the ring learned the result: mean 220.0ms, longest 220.0ms.
+
+    """
+  with_tool(() => {
+    expect replay(record, "run --last-call --delay 30ms {calm}") == CommandResult { stdout }
+  })
+}
+
+test "a barn whose call is lost has longer to bid" with scenarios {
+  lines = "1s bid 1 ring 101 500\n2s hammer 1\n2100ms bid 1 1 201 600\n"
+  with_tool(() => {
+    expect ewe_sold(lines, "--last-call --seed 105") == "$500; paddle 101, ring; 0; 1"
+    expect ewe_sold(lines, "--last-call --seed 105 --loss 10") == "$600; paddle 201, barn 1; 0; 0"
   })
 }
 
@@ -134,5 +180,21 @@ test "a run lists the bids turned away, and both commands give the time to close
       replay(record, "sweep --last-call --delay 20ms {calm}").stdout.lines() else panic("one row")
     expect header.ends_with("  mean commit  mean close") and row.ends_with("ms     100.8ms")
     expect row.words().list()[3..7].join(" ") == "6 0 0 0"
+  })
+}
+
+test "a sweep gives the mean close on each network" with scenarios {
+  stdout = """
+    delay  jitter  clock error  quick  slow  restamped  missed the close  mean hold  mean commit  mean close
+     20ms      0s           0s    229   391         41                 0      0.0ms      111.4ms     301.4ms
+     20ms      0s        200ms     17   603         79                 0    213.0ms      472.6ms    1427.9ms
+     20ms     3ms           0s    166   454         73                 0      7.7ms      146.8ms     424.2ms
+     20ms     3ms        200ms     14   606         78                 0    222.6ms      514.0ms    1511.3ms
+
+    """
+  options = "--lots 20 --replicas 5 --loss 10 --last-call"
+  networks = "--delay 20ms --jitter 0s --jitter 3ms --clock-error 0s --clock-error 200ms"
+  with_tool(() => {
+    expect run_command("sweep {options} {networks}") == CommandResult { stdout }
   })
 }

@@ -17,6 +17,39 @@ test "a sale is replayed from its file, whatever --lots and --bids say" with sce
   })
 }
 
+test "a file may have a byte order mark, tabs and CR LF, and a sale needs no barn" with scenarios {
+  record = "\u{feff}lot\t1500  Jersey cow \r\n  # The only lot\r\n"
+    + "1s\tbid 1 ring 101 1500\r\n1005ms hammer 1\r\n"
+  stdout = """
+    Seed 1: 1 replica, 0 down. A quick commit needs 1, and a slow one 1.
+    Delay 20ms, jitter 0s, clock error 0s, loss 0%.
+
+    Winners
+    lot  stock       reserve   price  buyer             missed the close  turned away
+      1  Jersey cow   $1,500  $1,500  paddle 101, ring                 0            0
+
+    Slow path
+    0 of 2 took the slow path.
+
+    Time spent holding
+    replica  released   mean  longest  total
+    leader          2  0.0ms    0.0ms  0.0ms
+
+    Gateways
+    gateway  quick  slow  mean stamp ahead  mean commit
+    ring         2     0            10.0ms       20.0ms
+
+    Last call
+    0 bids were turned away.
+    From a hammer until the ring learned the result: mean 35.0ms, longest 35.0ms.
+
+    """
+  options = "--last-call --replicas 1 --barns 0 {calm}"
+  with_tool(() => {
+    expect replay(record, "run {options}") == CommandResult { stdout }
+  })
+}
+
 test "a wrong or unreadable sale file prints only an error" with scenarios {
   command = each("run", "sweep")
   with_tool(() => {

@@ -92,6 +92,27 @@ test "a barn that signs off after the last hammer is called as before" with scen
   })
 }
 
+test "a barn that signs off with a bid in flight still answers another lot's call" with scenarios {
+  record = """
+    lot 100 Ewe
+    lot 100 Ram
+    1s bid 2 1 201 500
+    1s signoff 1
+    1010ms hammer 1
+    2s hammer 2
+
+    """
+  stdout = """
+    delay  jitter  clock error  quick  slow  restamped  missed the close  mean hold  mean commit  mean close
+     30ms      0s           0s      3     0          0                 0      0.0ms       40.0ms      60.0ms
+
+    """
+  options = "--last-call --barns 1 --delay 30ms {calm}"
+  with_tool(() => {
+    expect replay(record, "sweep {options}") == CommandResult { stdout }
+  })
+}
+
 test "word of a signoff cuts short a last call that's under way" with scenarios {
   record = """
     lot 2000 Angus steer

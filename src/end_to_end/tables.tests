@@ -1,6 +1,6 @@
 // What `run` and `sweep` print.
 import server/scenarios { CommandResult, run_command }
-import ../main { table_rows, with_tool }
+import ../main { calm, replay, table_rows, with_tool }
 
 test "a small sale on a jittery network" with scenarios {
   stdout = """
@@ -65,6 +65,56 @@ test "a lot with no bids, on one replica and a calm network" with scenarios {
   with_tool(() => {
     expect run_command("run --lots 1 --bids 0 --barns 1 --replicas 1 --jitter 0s --clock-error 0s")
       == CommandResult { stdout }
+  })
+}
+
+test "with too few replicas up for a quick commit, every entry is listed as slow" with scenarios {
+  record = """
+    lot 500 Ewe
+    1s bid 1 1 201 400
+    2s bid 1 ring 101 500
+    2990ms bid 1 1 202 900
+    3s hammer 1
+
+    """
+  stdout = """
+    Seed 1: 5 replicas, 2 down. A quick commit needs 4, and a slow one 3.
+    Delay 30ms, jitter 0s, clock error 0s, loss 0%.
+
+    Winners
+    lot  stock  reserve  price  buyer             missed the close
+      1  Ewe       $500   $500  paddle 101, ring                 1
+
+    Slow path
+    entry  from    request                        result              took  why
+        1  barn 1  paddle 201 bids $400 on lot 1  below reserve     90.0ms  too few quick replies
+        2  ring    paddle 101 bids $500 on lot 1  leading           60.0ms  too few quick replies
+        3  ring    close lot 1                    sold              60.0ms  too few quick replies
+        4  barn 1  paddle 202 bids $900 on lot 1  missed the close  90.0ms  too few quick replies
+    4 of 4 took the slow path.
+
+    Time spent holding
+    replica     released   mean  longest  total
+    leader             4  0.0ms    0.0ms  0.0ms
+    follower 1         4  0.0ms    0.0ms  0.0ms
+    follower 2         4  0.0ms    0.0ms  0.0ms
+
+    Gateways
+    gateway  quick  slow  mean stamp ahead  mean commit
+    ring         0     2            15.0ms       60.0ms
+    barn 1       0     2            30.0ms       90.0ms
+
+    Committed order
+    entry  from    request                        result              took  path
+        1  barn 1  paddle 201 bids $400 on lot 1  below reserve     90.0ms  slow
+        2  ring    paddle 101 bids $500 on lot 1  leading           60.0ms  slow
+        3  ring    close lot 1                    sold              60.0ms  slow
+        4  barn 1  paddle 202 bids $900 on lot 1  missed the close  90.0ms  slow
+
+    """
+  options = "--replicas 5 --down 2 --barns 1 --delay 30ms {calm}"
+  with_tool(() => {
+    expect replay(record, "run {options} --log") == CommandResult { stdout }
   })
 }
 

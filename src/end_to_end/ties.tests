@@ -164,3 +164,17 @@ test "with no delay, a close still follows a bid that its last call waited for" 
     expect ewe_sold(lines, "--last-call --delay 0s --jitter 0s") == "$500; paddle 201, barn 1; 0; 0"
   })
 }
+
+test "a close is restamped to follow a bid that it waited for, though their deadlines are equal"
+    with scenarios {
+  record = "lot 100 Ewe\n1s bid 1 1 201 500\n1s hammer 1\n"
+  stdout = """
+    delay  jitter  clock error  quick  slow  restamped  missed the close  mean hold  mean commit  mean close
+       0s      0s          2ms      0     2          1                 0      0.0ms        0.0ms       0.0ms
+
+    """
+  options = "--last-call --delay 0s --jitter 0s --clock-error 2ms"
+  with_tool(() => {
+    expect replay(record, "sweep {options}") == CommandResult { stdout }
+  })
+}

@@ -1,6 +1,6 @@
 // Who wins each lot, and what each bidder is told.
-import server/scenarios { run_command }
-import ../main { table_rows, with_tool }
+import server/scenarios { CommandResult, run_command }
+import ../main { ewe_sold, replay, table_rows, with_tool }
 import ../sale
 
 fn dollars_in(cell: Str) -> Int {
@@ -85,5 +85,25 @@ test "each entry's printed result follows from those before it" with scenarios {
     }
 
     expect seen.size == 6
+  })
+}
+
+test "without a last call, the ring's own bid can lose to its hammer" with scenarios {
+  record = "lot 100 Ewe\n1s bid 1 1 201 500\n1999ms bid 1 ring 101 600\n2s hammer 1\n"
+  stdout = """
+    lot  stock  reserve  price  buyer               missed the close
+      1  Ewe       $100   $500  paddle 201, barn 1                 1
+
+    """
+  with_tool(() => {
+    expect replay(record, "run --seed 11 --winners") == CommandResult { stdout }
+  })
+}
+
+test "without a last call, a bad clock can cost a bid placed long before the hammer"
+    with scenarios {
+  lines = "1s bid 1 1 201 600\n30s hammer 1\n"
+  with_tool(() => {
+    expect ewe_sold(lines, "--clock-error 1m --seed 6") == "-; not sold; 1"
   })
 }
