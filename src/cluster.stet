@@ -5,11 +5,12 @@ import ./auction { Bid, Command, Dollars, Lot, bids_on, closes, is_winner }
 import ./entry { Entry, History, breaks_sha256, digest_fixes_the_log, is_in_order }
 import ./estimator { Percentile }
 import ./follower { Follower }
-import ./gateway { Gateway, Receipt, barn_has_answered, waits_only_for_those_present }
+import ./gateway { Gateway, barn_has_answered, waits_only_for_those_present }
 import ./leader { Leader }
 import ./messages {
   Packet, Placement, Replica, ToGateway, Vote, entries_of, is_in, is_true_of, request_in, ring,
 }
+import ./outbox { Receipt }
 import ./quorum { quick_quorum }
 
 pub type Ticket = Size  // Names a packet that's in flight.
@@ -31,7 +32,7 @@ pub type Cluster {
   next_ticket: Ticket = 0,
 }
   // Every commit, and every entry that a follower has confirmed, is as it is in the leader's log.
-  claim every gateway in @gateways { gateway.follows(@leader.log) }
+  claim every gateway in @gateways { gateway.outbox.follows(@leader.log) }
   claim every follower in @followers { follower.follows(@leader.log) }
   // So is every packet. Every vote, in flight or counted, is true of the follower that it names,
   // and every request, in flight or at the leader, was placed at the gateway that it names.
@@ -43,10 +44,10 @@ pub type Cluster {
   claim every at, follower in @followers { follower.number == at }
   claim every at, gateway in @gateways { gateway.number == at }
   claim every method except [step, place, deliver] {
-    @gateways.map(it => it.placed) == (old @gateways).map(it => it.placed)
+    @gateways.map(it => it.outbox.placed) == (old @gateways).map(it => it.outbox.placed)
   }
   // Every gateway knows how many replicas there are, and the reserves never change.
-  claim every gateway in @gateways { gateway.follower_count == @followers.size }
+  claim every gateway in @gateways { gateway.outbox.follower_count == @followers.size }
   claim every method { @leader.auction.reserves == old @leader.auction.reserves }
   // Every gateway knows how many barns there are, and whether they get a last call.
   claim every gateway in @gateways {
@@ -74,7 +75,7 @@ pub type Cluster {
   claim every method { (old @leader.log).is_prefix_of(@leader.log) }
   claim every method {
     @gateways.size == old @gateways.size and every at in 0..@gateways.size {
-      (old @gateways)[at].receipts.is_prefix_of(@gateways[at].receipts)
+      (old @gateways)[at].outbox.receipts.is_prefix_of(@gateways[at].outbox.receipts)
     }
   }
 
@@ -116,7 +117,7 @@ spec fn no_bid_misses_its_close(log: [Placement]) -> Bool {
 }
 
 spec fn was_placed(sent: Entry, gateways: [Gateway]) -> Bool {
-  gateways.get(sent.id.gateway) is some(gateway) and gateway.has_placed(sent)
+  gateways.get(sent.id.gateway) is some(gateway) and gateway.outbox.has_placed(sent)
 }
 
 pub fn Cluster.new(
@@ -127,7 +128,10 @@ pub fn Cluster.new(
   has_last_call: Bool = false,
 ) -> Cluster {
   claim result.followers.size == follower_count and result.leader.auction.reserves == reserves
-  claim every gateway in result.gateways { gateway.placed.size == 0 and gateway.stopped.size == 0 }
+  claim every gateway in result.gateways {
+    gateway.outbox.placed.size == 0 and gateway.stopped.size == 0
+  }
+
   claim every gateway in result.gateways { not gateway.has_signed_off }
   claim result.has_last_call == has_last_call
 
@@ -147,7 +151,7 @@ pub fn Cluster.step(edit self, input: Input, now: Moment) -> List<Ticket> {
   // can turn a bid away, and it puts off the closing entry.
   claim every at, gateway in @gateways {
     if input is :place(chosen, command) and chosen == at and (old @gateways)[at].takes(command) {
-      gateway.placed_since((old @gateways)[at], command)
+      gateway.outbox.placed_since((old @gateways)[at].outbox, command)
     } else {
       gateway.placed_no_bid_since((old @gateways)[at])
     }
@@ -259,8 +263,8 @@ pub proof fn logs_are_in_order(cluster: Cluster) {
 pub proof fn commits_agree(cluster: Cluster, one: Gateway, other: Gateway) {
   require cluster.gateways.has(one) and cluster.gateways.has(other)
 
-  claim every a in one.receipts {
-    every b in other.receipts {
+  claim every a in one.outbox.receipts {
+    every b in other.outbox.receipts {
       (a.commit.placement.position == b.commit.placement.position)
         == (a.commit.placement.entry.id == b.commit.placement.entry.id)
     }
@@ -272,7 +276,7 @@ pub proof fn entries_are_as_placed(cluster: Cluster) {
   spec log = entries_of(cluster.leader.log)
   claim every entry in log {
     cluster.gateways.get(entry.id.gateway) is some(gateway)
-      and gateway.placed.get(entry.id.number) is some(sent)
+      and gateway.outbox.placed.get(entry.id.number) is some(sent)
       and entry.carries(sent)
   }
 
@@ -283,14 +287,15 @@ pub proof fn entries_are_as_placed(cluster: Cluster) {
 
 // A receipt is for a request that its gateway placed, and what committed is that request.
 pub proof fn receipts_are_as_placed(cluster: Cluster, gateway: Gateway, receipt: Receipt) {
-  require cluster.gateways.has(gateway) and gateway.receipts.has(receipt)
+  require cluster.gateways.has(gateway) and gateway.outbox.receipts.has(receipt)
 
-  claim gateway.placed.has(receipt.sent) and receipt.commit.placement.entry.carries(receipt.sent)
+  claim gateway.outbox.placed.has(receipt.sent)
+    and receipt.commit.placement.entry.carries(receipt.sent)
 }
 
 // Every commit has the replies of a quorum of this cluster, with the leader's among them.
 pub proof fn commits_have_quorums(cluster: Cluster, gateway: Gateway, receipt: Receipt) {
-  require cluster.gateways.has(gateway) and gateway.receipts.has(receipt)
+  require cluster.gateways.has(gateway) and gateway.outbox.receipts.has(receipt)
 
   spec replies = receipt.commit.replies
   spec replicas = cluster.followers.size + 1
@@ -317,7 +322,7 @@ spec fn Cluster.has_collision(self, placement: Placement) -> Bool {
 // A quick commit has a large quorum that really holds the leader's log up to it. That's so in every
 // state of the cluster, so no later repair or clock error takes it from them.
 pub proof fn quick_quorums_hold_the_log(cluster: Cluster, gateway: Gateway, receipt: Receipt) {
-  require cluster.gateways.has(gateway) and gateway.receipts.has(receipt)
+  require cluster.gateways.has(gateway) and gateway.outbox.receipts.has(receipt)
   require receipt.commit.route == :quick and not cluster.has_collision(receipt.commit.placement)
 
   spec placement = receipt.commit.placement
@@ -338,7 +343,7 @@ pub proof fn quick_quorums_hold_the_log(cluster: Cluster, gateway: Gateway, rece
 
 // A slow commit has a majority that has confirmed the leader's log up to it.
 pub proof fn slow_quorums_hold_the_log(cluster: Cluster, gateway: Gateway, receipt: Receipt) {
-  require cluster.gateways.has(gateway) and gateway.receipts.has(receipt)
+  require cluster.gateways.has(gateway) and gateway.outbox.receipts.has(receipt)
   require receipt.commit.route == :slow
 
   spec placement = receipt.commit.placement
@@ -358,7 +363,7 @@ pub proof fn slow_quorums_hold_the_log(cluster: Cluster, gateway: Gateway, recei
 }
 
 proof fn counted_votes_are_true(cluster: Cluster, gateway: Gateway, receipt: Receipt) {
-  require cluster.gateways.has(gateway) and gateway.receipts.has(receipt)
+  require cluster.gateways.has(gateway) and gateway.outbox.receipts.has(receipt)
 
   spec placement = receipt.commit.placement
   spec replies = receipt.commit.replies
@@ -429,7 +434,7 @@ pub proof fn winners_are_right(cluster: Cluster, gateway: Gateway) {
 
   spec order = entries_of(cluster.leader.log)
   spec reserves = cluster.leader.auction.reserves
-  claim every receipt in gateway.receipts {
+  claim every receipt in gateway.outbox.receipts {
     if receipt.commit.placement.entry.command is :close(lot) and lot < reserves.size {
       receipt.commit.placement.outcome is :closed(winner)
         and is_winner(winner, order[..receipt.commit.placement.position], lot, reserves[lot])
@@ -473,9 +478,9 @@ proof fn close_follows_bid(cluster: Cluster, close: Entry, sent: Entry, lot: Lot
 
   // Its gateway has finished with the lot, so the bid has a receipt, and that's from the log.
   prove gateway.has_finished(lot)
-  prove not gateway.is_pending(sent.id)
-  prove any receipt in gateway.receipts { receipt.sent.id == sent.id }
-  prove every receipt in gateway.receipts {
+  prove not gateway.outbox.is_pending(sent.id)
+  prove any receipt in gateway.outbox.receipts { receipt.sent.id == sent.id }
+  prove every receipt in gateway.outbox.receipts {
     receipt.commit.placement.entry.carries(receipt.sent)
   } by {
     receipts_are_as_placed(cluster, gateway, receipt)
@@ -506,14 +511,14 @@ pub proof fn taken_bids_precede_the_close(
   lot: Lot,
 ) {
   require cluster.has_last_call, is_in(close, cluster.leader.log), closes(close.entry.command, lot)
-  require cluster.gateways.has(gateway), gateway.placed.has(sent), bids_on(sent.command, lot)
+  require cluster.gateways.has(gateway), gateway.outbox.placed.has(sent), bids_on(sent.command, lot)
 
   claim any at in 0..close.position { cluster.leader.log[at].entry.carries(sent) }
 
   entries_are_as_placed(cluster)
   close_follows_bid(
     cluster,
-    cluster.gateways[close.entry.id.gateway].placed[close.entry.id.number],
+    cluster.gateways[close.entry.id.gateway].outbox.placed[close.entry.id.number],
     sent,
     lot,
   )

@@ -26,7 +26,11 @@ fn Cluster.replicas(self) -> List<Replica> {
 }
 
 fn Cluster.order(self) -> List<Entry> { @leader.log.map(placement => placement.entry) }
-fn Cluster.receipts(self) -> List<Receipt> { @gateways.flat_map(gateway => gateway.receipts) }
+
+fn Cluster.receipts(self) -> List<Receipt> {
+  @gateways.flat_map(gateway => gateway.outbox.receipts)
+}
+
 fn Follower.whole_log(self) -> List<Entry> { @confirmed + @tentative.into_list() }
 
 fn starts_with(log: [Entry], prefix: [Entry]) -> Bool { log.first_items(prefix.size) == prefix }
@@ -127,7 +131,7 @@ fn check_settled(cluster: Cluster, placed: [List<Command>]) {
   expect order.size == placed.sum(commands => commands.size)
   for follower in cluster.followers { expect follower.whole_log() == order }
   for number, gateway in cluster.gateways {
-    committed = gateway.receipts.map(receipt => receipt.commit.placement.entry)
+    committed = gateway.outbox.receipts.map(receipt => receipt.commit.placement.entry)
     expect committed.sorted_by(entry => entry.id.number).map(it => it.command) == placed[number]
   }
 

@@ -1,68 +1,9 @@
 import ./auction { Bid }
-import ./samples { at_ms, placed, stamped, vote_for }
-
-const first = stamped(0, 110)
-
-fn to_all(entry: Entry) -> List<Packet> {
-  [:to_leader(:submit(entry)), :to_follower(0, :submit(entry)), :to_follower(1, :submit(entry))]
-}
+import ./outbox { patience }
+import ./samples { at_ms, placed, vote_for }
 
 // Without a last call, a gateway answers no message.
 fn Gateway.hear(edit self, message: ToGateway) { expect @receive(message, at_ms(0)).is_empty() }
-
-// A gateway that's 10 ms from the slowest of three replicas, and has sent `first`.
-fn waiting() -> Gateway {
-  var gateway = Gateway(0, 2, 95)
-  gateway.hear(:measured(:leader, 4ms))
-  gateway.hear(:measured(:follower(1), 10ms))
-  expect gateway.place(first.command, at_ms(100)) == to_all(first)
-  gateway
-}
-
-fn Gateway.setbacks(self) -> List<Setback?> { @receipts.map(receipt => receipt.setback()) }
-
-test "three matching histories commit quickly, and only once" {
-  var gateway = waiting()
-  gateway.hear(:released(vote_for(0, [first])))
-  gateway.hear(:ordered(placed([first])))
-  expect gateway.receipts.is_empty()
-  for _ in 0..2 { gateway.hear(:released(vote_for(1, [first]))) }
-  gateway.hear(:confirmed(vote_for(1, [first])))
-  expect gateway.setbacks() == [none]
-  expect gateway.receipts[0].commit.placement == placed([first])
-}
-
-test "a slow commit says what set it back" (setback: Setback) {
-  log = [if setback == :restamped { stamped(0, 130) } else { first }]
-  var gateway = waiting()
-  if setback != :too_few { gateway.hear(:released(vote_for(0, [stamped(7, 1), first]))) }
-
-  gateway.hear(:ordered(placed(log)))
-  gateway.hear(:confirmed(vote_for(1, log)))
-  expect gateway.setbacks() == [setback]
-}
-
-test "deadlines don't go back when the clock does" {
-  var gateway = waiting()
-  expect gateway.place(stamped(1, 0).command, at_ms(50)) == to_all(stamped(1, 110))
-  expect gateway.place(stamped(2, 0).command, at_ms(200)) == to_all(stamped(2, 210))
-  expect gateway.place(stamped(3, 0).command, at_ms(150)) == to_all(stamped(3, 210))
-}
-
-test "a request is sent again with the same deadline, until it commits" {
-  var gateway = waiting()
-  probe = Probe { gateway: 0, sent: at_ms(200) }
-  probes: List<Packet> = [
-    :to_leader(:probe(probe)),
-    :to_follower(0, :probe(probe)),
-    :to_follower(1, :probe(probe)),
-  ]
-  for _ in 1..patience { expect gateway.tick(at_ms(200)) == probes }
-  for _ in 0..2 { expect gateway.tick(at_ms(200)) == probes + to_all(first) }
-  gateway.hear(:ordered(placed([first])))
-  gateway.hear(:confirmed(vote_for(0, [first])))
-  expect gateway.tick(at_ms(200)) == probes
-}
 
 fn calls(barns: [Size]) -> List<Packet> {
   barns.map(barn => Packet.to_gateway(barn, :last_call(0)))
@@ -76,6 +17,19 @@ fn Gateway.commit(edit self, sent: [Packet]) -> List<Packet> {
 }
 
 fn bid_on(lot: Lot) -> Command { :bid(Bid { lot, paddle: 1, dollars: 100 }) }
+
+test "without a last call, a gateway sends only its probes and its requests, until they commit" {
+  var gateway = Gateway(ring, 2, 95)
+  gateway.hear(:measured(:leader, 10ms))
+  sent = gateway.place(bid_on(0), at_ms(100))
+  expect sent is [:to_leader(:submit(entry)), _, _] and entry.deadline == at_ms(110)
+
+  probes = gateway.outbox.probes(at_ms(200))
+  for _ in 1..patience { expect gateway.tick(at_ms(200)) == probes }
+  expect gateway.tick(at_ms(200)) == probes + sent
+  expect gateway.commit(sent).is_empty() and gateway.outbox.receipts.size == 1
+  expect gateway.tick(at_ms(200)) == probes
+}
 
 test "a barn stops when it's called, and answers once its bids on that lot have committed" {
   var barn = Gateway(2, 2, 95, barn_count: 2, has_last_call: true)

@@ -4,8 +4,7 @@ part of gateway
 
 // Whether it has stopped taking bids on the lot, and all that it took have committed.
 pub spec fn Gateway.has_finished(self, lot: Lot) -> Bool {
-  (@stopped.has(lot) or @has_signed_off)
-    and every _, request in @pending { not bids_on(request.sent.command, lot) }
+  (@stopped.has(lot) or @has_signed_off) and @outbox.has_settled(lot)
 }
 
 // Whether this barn has answered the lot's last call, or sent word of a signoff.
@@ -23,7 +22,7 @@ pub spec fn Gateway.may_close(self, lot: Lot) -> Bool {
 }
 
 pub spec fn Gateway.has_closed(self, lot: Lot) -> Bool {
-  any entry in @placed { entry.command == :close(lot) }
+  any entry in @outbox.placed { entry.command == :close(lot) }
 }
 
 pub spec fn Gateway.awaits(self, barn: Size, lot: Lot) -> Bool {
@@ -32,7 +31,7 @@ pub spec fn Gateway.awaits(self, barn: Size, lot: Lot) -> Bool {
 
 // Whether a last call still lacks a barn's answer, or the commit of one of the ring's own bids.
 pub spec fn Gateway.is_held_up(self, lot: Lot) -> Bool {
-  @awaited.get(lot) is some(barns) and (barns.size > 0 or (@uncommitted.get(lot) else 0) > 0)
+  @awaited.get(lot) is some(barns) and (barns.size > 0 or not @outbox.has_settled(lot))
 }
 
 // Whether it has noted every signoff that it has heard of, and closed every lot that it can.
@@ -105,7 +104,7 @@ fn Gateway.wrap_up(edit self, lot: Lot, now: Moment) -> List<Packet> {
     if (old @awaited).has(other) { @awaited.has(other) or @has_closed(other) }
   }
 
-  if not @stopped.has(lot) or (@uncommitted.get(lot) else 0) > 0 { return [] }
+  if not @stopped.has(lot) or @outbox.has_pending_bid(lot) { return [] }
   if @number != ring { return [:to_gateway(ring, :finished(@number, lot))] }
   barns = @awaited.get(lot) else return []  // It has closed the lot already.
   if not barns.is_empty() { return [] }
@@ -129,7 +128,7 @@ pub fn Gateway.sign_off(edit self) -> List<Packet> {
 
 // A barn stays until its bids have committed. Once the ring has word it closes lots without asking,
 // and a closing entry could overtake a bid that was still on its way.
-pub fn Gateway.has_left(self) -> Bool { @has_signed_off and @pending.is_empty() }
+pub fn Gateway.has_left(self) -> Bool { @has_signed_off and @outbox.is_empty() }
 
 fn Gateway.word_of_signoff(self) -> List<Packet> {
   if @has_left() { [:to_gateway(ring, :signed_off(@number))] } else { [] }
@@ -142,7 +141,7 @@ fn Gateway.excuse(edit self, barn: Size, now: Moment) -> List<Packet> {
 
   claim every packet in result { @may_send(packet) }
   claim every log: List<Placement> {
-    if (old self).follows(log) { @follows(log) }
+    if (old @outbox).follows(log) { @outbox.follows(log) }
   }
 
   claim @gone.has(barn) and every other in old @gone { @gone.has(other) }

@@ -4,8 +4,8 @@ import ./auction { Bid, Command, Lot }
 import ./cluster { Cluster, Input, Ticket }
 import ./entry { RequestId }
 import ./estimator { Percentile }
-import ./gateway { Receipt }
 import ./messages { Packet, Placement, Replica }
+import ./outbox { Receipt }
 import ./sale { Action, Sale }
 import ./world { Conditions, Node, World }
 
@@ -171,9 +171,9 @@ fn Simulation.place(edit self, gateway: Size, command: Command) {
 // Returns whether the gateway placed a request. After a last call, a message can make the ring do
 // so, and word of a signoff can make it place several.
 fn Simulation.step_gateway(edit self, gateway: Size, input: Input) -> Bool {
-  before = @cluster.gateways[gateway].request_count
+  before = @cluster.gateways[gateway].outbox.request_count
   @step(:gateway(gateway), input)
-  after = @cluster.gateways[gateway].request_count
+  after = @cluster.gateways[gateway].outbox.request_count
   for number in before..after {
     clock = @world.clock(:gateway(gateway), @now)
     @departures[RequestId { gateway, number }] = Departure { true_time: @now, clock }
@@ -194,9 +194,11 @@ fn Simulation.arrive(edit self, ticket: Ticket, may_release: Bool) {
       if may_release { @release_due(replica) } else { @set_alarm(replica) }
     }
     :gateway(gateway) => {
-      known = @cluster.gateways[gateway].receipts.size
+      known = @cluster.gateways[gateway].outbox.receipts.size
       _ = @step_gateway(gateway, :deliver(ticket))
-      if @cluster.gateways[gateway].receipts.get(known) is some(receipt) { @record_trip(receipt) }
+      if @cluster.gateways[gateway].outbox.receipts.get(known) is some(receipt) {
+        @record_trip(receipt)
+      }
     }
   }
 

@@ -68,7 +68,7 @@ test "a hold is timed from an entry's first arrival, however often it's sent aga
 }
 
 test "five replicas stay quick with one down, and take the slow path with two" {
-  (down, expected) = each((1, none), (2, some(gateway.Setback.too_few)))
+  (down, expected) = each((1, none), (2, some(outbox.Setback.too_few)))
   result = run(Setup { ..three, replicas: 5, down }, sale.generate(1, 1, 10, 2))
   expect result.trips.map(trip => trip.receipt.setback()) == List.filled(11, expected)
   expect result.holds.size == 5 - down
