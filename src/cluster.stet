@@ -56,7 +56,7 @@ pub type Cluster {
   claim every method { @has_last_call == old @has_last_call }
   // No gateway stops before a last call's hammer, and what each has heard from another is true.
   claim every gateway in @gateways {
-    every lot in gateway.stopped { @has_last_call and was_called(lot, @gateways) }
+    every lot in gateway.intake.stopped { @has_last_call and was_called(lot, @gateways) }
   }
   claim every gateway in @gateways {
     every message in gateway.heard { is_true_of_gateways(message, @gateways) }
@@ -69,7 +69,9 @@ pub type Cluster {
     every lot: Lot { was_called(lot, @gateways) == was_called(lot, old @gateways) }
   }
   claim every method except [step, sign_off] {
-    every at, gateway in @gateways { gateway.has_signed_off == (old @gateways)[at].has_signed_off }
+    every at, gateway in @gateways {
+      gateway.intake.has_signed_off == (old @gateways)[at].intake.has_signed_off
+    }
   }
   // The leader's log only grows, and no commit is taken back.
   claim every method { (old @leader.log).is_prefix_of(@leader.log) }
@@ -105,7 +107,7 @@ spec fn is_true_of_gateways(message: ToGateway, gateways: [Gateway]) -> Bool {
 
 // Whether the hammer has fallen on this lot, and begun a last call.
 spec fn was_called(lot: Lot, gateways: [Gateway]) -> Bool {
-  gateways.get(ring) is some(gateway) and gateway.stopped.has(lot)
+  gateways.get(ring) is some(gateway) and gateway.intake.stopped.has(lot)
 }
 
 spec fn no_bid_misses_its_close(log: [Placement]) -> Bool {
@@ -129,10 +131,10 @@ pub fn Cluster.new(
 ) -> Cluster {
   claim result.followers.size == follower_count and result.leader.auction.reserves == reserves
   claim every gateway in result.gateways {
-    gateway.outbox.placed.size == 0 and gateway.stopped.size == 0
+    gateway.outbox.placed.size == 0 and gateway.intake.stopped.size == 0
   }
 
-  claim every gateway in result.gateways { not gateway.has_signed_off }
+  claim every gateway in result.gateways { not gateway.intake.has_signed_off }
   claim result.has_last_call == has_last_call
 
   Cluster {
@@ -165,8 +167,8 @@ pub fn Cluster.step(edit self, input: Input, now: Moment) -> List<Ticket> {
 
   // A barn signs off when the driver says, at nothing else, and only if there are last calls.
   claim every at, gateway in @gateways {
-    gateway.has_signed_off
-      == ((old @gateways)[at].has_signed_off or (@has_last_call and input == :sign_off(at)))
+    gateway.intake.has_signed_off
+      == ((old @gateways)[at].intake.has_signed_off or (@has_last_call and input == :sign_off(at)))
   }
 
   // The ring doesn't call a barn once it has word of its signoff.
@@ -530,7 +532,7 @@ pub proof fn bids_are_taken_until_the_hammer(cluster: Cluster, bid: Bid) {
   require not cluster.has_last_call or not was_called(bid.lot, cluster.gateways)
 
   claim every gateway in cluster.gateways {
-    gateway.takes(:bid(bid)) or (cluster.has_last_call and gateway.has_signed_off)
+    gateway.takes(:bid(bid)) or (cluster.has_last_call and gateway.intake.has_signed_off)
   }
 }
 

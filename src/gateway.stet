@@ -3,6 +3,7 @@ part last_call
 
 import ./auction { Command, Lot }
 import ./estimator { Percentile }
+import ./intake { Intake }
 import ./messages {
   Packet, Placement, ToGateway, is_true_of, is_vote, request_in, ring, speaks_for_leader,
 }
@@ -13,10 +14,9 @@ pub type Gateway {
   pub readonly barn_count: Size,
   pub readonly has_last_call: Bool,
   pub readonly outbox: Outbox,
-  pub readonly stopped: Set<Lot> = Set(),     // A last call has ended its bidding on these lots.
-  awaited: Map<Lot, Set<Size>> = Map(),       // The barns yet to answer each unfinished last call.
-  pub readonly has_signed_off: Bool = false,  // This barn takes no more bids.
-  gone: Set<Size> = Set(),                    // The ring has word that these barns have signed off.
+  pub readonly intake: Intake = Intake(),
+  awaited: Map<Lot, Set<Size>> = Map(),  // The barns yet to answer each unfinished last call.
+  gone: Set<Size> = Set(),               // The ring has word that these barns have signed off.
   pub readonly heard: ProofOnly<List<ToGateway>> = proof_only([]),
 }
   claim @outbox.gateway == @number
@@ -32,17 +32,19 @@ pub type Gateway {
   claim every method { (old @outbox.receipts).is_prefix_of(@outbox.receipts) }
   // It never goes back to a lot that it's done with.
   claim every method {
-    every lot in old @stopped { @stopped.has(lot) }
+    every lot in old @intake.stopped { @intake.stopped.has(lot) }
   }
   claim every method {
     every lot: Lot {
       if (old self).has_finished(lot) { @has_finished(lot) }
     }
   }
-  claim every method except [place, hammer, receive] { identical(@stopped, old @stopped) }
+  claim every method except [place, hammer, receive] {
+    identical(@intake.stopped, old @intake.stopped)
+  }
   // A barn signs off only when it's told to, and doesn't come back.
-  claim if @has_signed_off { @has_last_call and @number != ring }
-  claim every method except [sign_off] { @has_signed_off == old @has_signed_off }
+  claim if @intake.has_signed_off { @has_last_call and @number != ring }
+  claim every method except [sign_off] { @intake.has_signed_off == old @intake.has_signed_off }
   claim every method {
     if (old self).has_left() { @has_left() }
   }
@@ -60,7 +62,7 @@ pub type Gateway {
   claim every lot, barns in @awaited {
     @has_last_call
       and @number == ring
-      and @stopped.has(lot)
+      and @intake.stopped.has(lot)
       and every barn in 1..=@barn_count { barns.has(barn) or @has_heard_from(barn, lot) }
   }
   claim every entry in @outbox.placed {
@@ -74,6 +76,10 @@ pub type Gateway {
     }
   }
 
+pub spec fn Gateway.has_finished(self, lot: Lot) -> Bool { @intake.has_finished(@outbox, lot) }
+
+pub spec fn Gateway.has_left(self) -> Bool { @intake.has_left(@outbox) }
+
 // Whether it has placed nothing since `before`, except perhaps the closes that end last calls.
 pub spec fn Gateway.placed_no_bid_since(self, before: Gateway) -> Bool {
   before.outbox.placed.is_prefix_of(@outbox.placed)
@@ -85,7 +91,7 @@ pub spec fn Gateway.placed_no_bid_since(self, before: Gateway) -> Bool {
 // Whether this command would become a request at once.
 pub spec fn Gateway.takes(self, command: Command) -> Bool {
   match command {
-    :bid(bid) => not @has_signed_off and not @stopped.has(bid.lot)
+    :bid(bid) => not @intake.has_signed_off and not @intake.stopped.has(bid.lot)
     :close(_) => not @has_last_call
   }
 }
@@ -95,7 +101,9 @@ pub spec fn Gateway.may_send(self, packet: Packet) -> Bool {
   not speaks_for_leader(packet)
     and not is_vote(packet)
     and (if request_in(packet) is some(entry) { @outbox.has_placed(entry) })
-    and (if packet is :to_gateway(_, :last_call(lot)) { @number == ring and @stopped.has(lot) })
+    and (if packet is :to_gateway(_, :last_call(lot)) {
+      @number == ring and @intake.stopped.has(lot)
+    })
     and (if packet is :to_gateway(barn, :last_call(_)) { not @gone.has(barn) })
     and (if packet is :to_gateway(_, :signed_off(barn)) { barn == @number and @has_left() })
     and if packet is :to_gateway(_, :finished(barn, lot)) { barn == @number and @has_finished(lot) }
@@ -109,8 +117,10 @@ pub fn Gateway.new(
   has_last_call: Bool = false,
 ) -> Gateway {
   claim result.outbox.follows([]) and result.number == number
-  claim result.outbox.placed.size == 0 and result.heard.size == 0 and result.stopped.size == 0
-  claim not result.has_signed_off
+  claim result.outbox.placed.size == 0
+    and result.heard.size == 0
+    and result.intake.stopped.size == 0
+  claim not result.intake.has_signed_off
 
   Gateway { number, barn_count, has_last_call, outbox: Outbox(number, follower_count, percentile) }
 }
@@ -131,16 +141,18 @@ pub fn Gateway.place(edit self, command: Command, now: Moment) -> List<Packet> {
 
   // Only a last call's hammer stops it here.
   claim every lot: Lot {
-    @stopped.has(lot) == ((old @stopped).has(lot) or (@has_last_call and command == :close(lot)))
+    @intake.stopped.has(lot)
+      == ((old @intake.stopped).has(lot) or (@has_last_call and command == :close(lot)))
   }
 
   // A bid that's turned away leaves no trace.
-  claim if command is :bid(bid) and (old @has_signed_off or (old @stopped).has(bid.lot)) {
+  claim if command is :bid(bid)
+      and (old @intake.has_signed_off or (old @intake.stopped).has(bid.lot)) {
     result.is_empty() and identical(self, old self)
   }
 
   match command {
-    :bid(bid) if @has_signed_off or @stopped.has(bid.lot) => []
+    :bid(bid) if not @intake.is_open(bid.lot) => []
     :close(lot) if @has_last_call => @hammer(lot, now)
     else => @submit(command, now)
   }
@@ -158,6 +170,20 @@ fn Gateway.submit(edit self, command: Command, now: Moment) -> List<Packet> {
   @outbox.submit(command, now)
 }
 
+// A barn stops taking bids for the day. Without a last call nobody waits for it, so nothing
+// changes.
+pub fn Gateway.sign_off(edit self) -> List<Packet> {
+  require @number != ring
+
+  claim every packet in result { @may_send(packet) }
+  claim @intake.has_signed_off == @has_last_call
+  claim if not @has_last_call { result.is_empty() and identical(self, old self) }
+
+  if not @has_last_call { return [] }
+  @intake.sign_off()
+  @intake.word_of_signoff(@outbox)
+}
+
 pub fn Gateway.receive(edit self, message: ToGateway, now: Moment) -> List<Packet> {
   claim every log: List<Placement> {
     if (old @outbox).follows(log) and is_true_of(:to_gateway(@number, message), log) {
@@ -170,13 +196,13 @@ pub fn Gateway.receive(edit self, message: ToGateway, now: Moment) -> List<Packe
 
   // It stops when it's called, and no other message stops it.
   claim every lot: Lot {
-    @stopped.has(lot) == ((old @stopped).has(lot) or message == :last_call(lot))
+    @intake.stopped.has(lot) == ((old @intake.stopped).has(lot) or message == :last_call(lot))
   }
 
   // A message that frees a lot closes it at once. The condition leaves out a call that stops the
   // ring itself, which nobody sends.
   spec stops_the_ring =
-    (old @number) == ring and message is :last_call(lot) and not (old @stopped).has(lot)
+    (old @number) == ring and message is :last_call(lot) and not (old @intake.stopped).has(lot)
   claim if (old self).is_prompt() and not stops_the_ring { @is_prompt() }
 
   @heard = proof_only(@heard + [message])
@@ -184,7 +210,7 @@ pub fn Gateway.receive(edit self, message: ToGateway, now: Moment) -> List<Packe
   match message {
     :measured(_, _) | :ordered(_) | :released(_) | :confirmed(_) => return @take_reply(message, now)
     :last_call(lot) => {
-      @stopped.add(lot)
+      @intake.stop(lot)
       return @wrap_up(lot, now)
     }
     :finished(barn, lot) => if edit @awaited.get(lot) is some(barns) {
@@ -211,7 +237,7 @@ fn Gateway.take_reply(edit self, reply: ToGateway, now: Moment) -> List<Packet> 
   claim if (old self).has_closed_all_it_can() { @has_closed_all_it_can() }
 
   some(:bid(bid)) = @outbox.receive(reply) else return []
-  @wrap_up(bid.lot, now) + @word_of_signoff()
+  @wrap_up(bid.lot, now) + @intake.word_of_signoff(@outbox)
 }
 
 // Probes the replicas, repeats unanswered last calls, and sends overdue requests again. A barn that
@@ -219,7 +245,7 @@ fn Gateway.take_reply(edit self, reply: ToGateway, now: Moment) -> List<Packet> 
 pub fn Gateway.tick(edit self, now: Moment) -> List<Packet> {
   claim every packet in result { @may_send(packet) }
 
-  if @has_left() { return @word_of_signoff() }
+  if @intake.has_left(@outbox) { return @intake.word_of_signoff(@outbox) }
   var packets = @outbox.probes(now)
   for lot, barns in @awaited { packets.append(call(barns, lot)) }
   packets.append(@outbox.tick())

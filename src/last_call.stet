@@ -2,11 +2,6 @@
 // bids on it, and all that they took have committed. None of this goes by a clock.
 part of gateway
 
-// Whether it has stopped taking bids on the lot, and all that it took have committed.
-pub spec fn Gateway.has_finished(self, lot: Lot) -> Bool {
-  (@stopped.has(lot) or @has_signed_off) and @outbox.has_settled(lot)
-}
-
 // Whether this barn has answered the lot's last call, or sent word of a signoff.
 pub spec fn Gateway.has_heard_from(self, barn: Size, lot: Lot) -> Bool {
   @heard.has(:finished(barn, lot)) or @heard.has(:signed_off(barn))
@@ -15,7 +10,7 @@ pub spec fn Gateway.has_heard_from(self, barn: Size, lot: Lot) -> Bool {
 // Whether this is the ring, and it knows that every gateway has finished with the lot.
 pub spec fn Gateway.may_close(self, lot: Lot) -> Bool {
   @number == ring
-    and @stopped.has(lot)
+    and @intake.stopped.has(lot)
     and @has_finished(lot)
     and not @awaited.has(lot)
     and every barn in 1..=@barn_count { @has_heard_from(barn, lot) }
@@ -42,13 +37,13 @@ pub spec fn Gateway.is_prompt(self) -> Bool {
 }
 
 spec fn Gateway.has_closed_all_it_can(self) -> Bool {
-  @number != ring or every lot in @stopped { @has_closed(lot) or @is_held_up(lot) }
+  @number != ring or every lot in @intake.stopped { @has_closed(lot) or @is_held_up(lot) }
 }
 
 // A lot that the ring hasn't closed is waiting for one of the ring's own bids, or for a barn that
 // it has no word from.
 pub proof fn waits_only_for_those_present(gateway: Gateway, lot: Lot) {
-  require gateway.number == ring and gateway.is_prompt() and gateway.stopped.has(lot)
+  require gateway.number == ring and gateway.is_prompt() and gateway.intake.stopped.has(lot)
 
   claim gateway.has_closed(lot)
     or not gateway.has_finished(lot)
@@ -73,7 +68,7 @@ fn Gateway.hammer(edit self, lot: Lot, now: Moment) -> List<Packet> {
 
   claim every packet in result { @may_send(packet) }
 
-  if not @stopped.add(lot) { return [] }
+  if not @intake.stop(lot) { return [] }
   barns = Set.of(List.filled_by(@barn_count, at => Size(at + 1))).difference(@gone)
   prove every barn in 1..=@barn_count { barns.has(barn) or @gone.has(barn) }
   calls = call(barns, lot)
@@ -104,34 +99,11 @@ fn Gateway.wrap_up(edit self, lot: Lot, now: Moment) -> List<Packet> {
     if (old @awaited).has(other) { @awaited.has(other) or @has_closed(other) }
   }
 
-  if not @stopped.has(lot) or @outbox.has_pending_bid(lot) { return [] }
-  if @number != ring { return [:to_gateway(ring, :finished(@number, lot))] }
-  barns = @awaited.get(lot) else return []  // It has closed the lot already.
-  if not barns.is_empty() { return [] }
+  if @number != ring { return @intake.answer(@outbox, lot) }
+  barns = @awaited.get(lot) else return []  // The lot is still open, or is closed already.
+  if not barns.is_empty() or @outbox.has_pending_bid(lot) { return [] }
   @awaited.swap_remove(lot)
   @submit(:close(lot), now)
-}
-
-// A barn stops taking bids for the day. Without a last call nobody waits for it, so nothing
-// changes.
-pub fn Gateway.sign_off(edit self) -> List<Packet> {
-  require @number != ring
-
-  claim every packet in result { @may_send(packet) }
-  claim @has_signed_off == @has_last_call
-  claim if not @has_last_call { result.is_empty() and identical(self, old self) }
-
-  if not @has_last_call { return [] }
-  @has_signed_off = true
-  @word_of_signoff()
-}
-
-// A barn stays until its bids have committed. Once the ring has word it closes lots without asking,
-// and a closing entry could overtake a bid that was still on its way.
-pub fn Gateway.has_left(self) -> Bool { @has_signed_off and @outbox.is_empty() }
-
-fn Gateway.word_of_signoff(self) -> List<Packet> {
-  if @has_left() { [:to_gateway(ring, :signed_off(@number))] } else { [] }
 }
 
 // The ring stops waiting for a barn, and places the closes that this frees in the order of their
@@ -151,7 +123,7 @@ fn Gateway.excuse(edit self, barn: Size, now: Moment) -> List<Packet> {
   for _, edit barns in @awaited { barns.swap_remove(barn) }
   var packets = List<Packet>()
   spec was_prompt = (old self).has_closed_all_it_can() and @number == ring
-  lots = @stopped.keys()
+  lots = @intake.stopped.keys()
   for at, lot in lots {
     invariant if was_prompt {
       every it in lots { @has_closed(it) or @awaited.has(it) }
