@@ -51,7 +51,7 @@ pub type Cluster {
   claim every method { @leader.auction.reserves == old @leader.auction.reserves }
   // Every gateway knows how many barns there are, and whether they get a last call.
   claim every gateway in @gateways {
-    gateway.barn_count == @gateways.size - 1 and gateway.has_last_call == @has_last_call
+    gateway.last_calls.barn_count == @gateways.size - 1 and gateway.has_last_call == @has_last_call
   }
   claim every method { @has_last_call == old @has_last_call }
   // No gateway stops before a last call's hammer, and what each has heard from another is true.

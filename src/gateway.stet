@@ -1,4 +1,6 @@
-// A gateway, at the ring or in a barn. It takes bids, and has its outbox commit them.
+// A gateway, at the ring or in a barn. It joins three jobs, each of which has its own file: the
+// intake says which bids it takes, the outbox stamps and commits them, and at the ring, the last
+// calls say when a lot may close.
 part last_call
 
 import ./auction { Command, Lot }
@@ -11,74 +13,49 @@ import ./outbox { Outbox }
 
 pub type Gateway {
   pub readonly number: Size,
-  pub readonly barn_count: Size,
   pub readonly has_last_call: Bool,
-  pub readonly outbox: Outbox,
   pub readonly intake: Intake = Intake(),
-  awaited: Map<Lot, Set<Size>> = Map(),  // The barns yet to answer each unfinished last call.
-  gone: Set<Size> = Set(),               // The ring has word that these barns have signed off.
+  pub readonly outbox: Outbox,
+  pub readonly last_calls: LastCalls,
   pub readonly heard: ProofOnly<List<ToGateway>> = proof_only([]),
 }
-  claim @outbox.gateway == @number
-  claim every method { @number == old @number }
   claim every method {
-    @barn_count == old @barn_count and @has_last_call == old @has_last_call
+    @number == old @number and @has_last_call == old @has_last_call
   }
-  claim every method except [place, submit] { @placed_no_bid_since(old self) }
-  // It counts only the replies that it has heard.
-  claim @outbox.comes_from(@heard)
   claim every method except [receive] { @heard == old @heard }
-  // A commit is never taken back.
+  // The outbox gets a bid only as it's taken, counts only replies that were heard, and keeps its
+  // commits.
+  claim @outbox.gateway == @number and @outbox.comes_from(@heard)
+  claim every method except [place, submit] { @placed_no_bid_since(old self) }
   claim every method { (old @outbox.receipts).is_prefix_of(@outbox.receipts) }
-  // It never goes back to a lot that it's done with.
-  claim every method {
-    every lot in old @intake.stopped { @intake.stopped.has(lot) }
-  }
-  claim every method {
-    every lot: Lot {
-      if (old self).has_finished(lot) { @has_finished(lot) }
-    }
-  }
+  // The intake stops or signs off only when it's told to, and what it has told the ring stays true.
   claim every method except [place, hammer, receive] {
     identical(@intake.stopped, old @intake.stopped)
   }
-  // A barn signs off only when it's told to, and doesn't come back.
-  claim if @intake.has_signed_off { @has_last_call and @number != ring }
   claim every method except [sign_off] { @intake.has_signed_off == old @intake.has_signed_off }
-  claim every method {
-    if (old self).has_left() { @has_left() }
-  }
-  // The ring counts a barn as gone only on its word, and then doesn't await it.
-  claim every method except [receive, excuse] { identical(@gone, old @gone) }
-  claim every barn in @gone { @heard.has(:signed_off(barn)) }
-  claim every _, barns in @awaited {
-    every barn in barns { 1 <= barn <= @barn_count and not @gone.has(barn) }
-  }
-  claim every method except [receive, excuse, take_reply, wrap_up, submit] {
+  claim if @intake.has_signed_off { @has_last_call and @number != ring }
+  claim every method { @keeps_its_word(old self) }
+  // The last calls follow the rules in last_call.stet.
+  claim @awaits_every_barn_it_must() and @has_closed_only_what_it_may()
+  claim every method { @last_calls.barn_count == old @last_calls.barn_count }
+  claim every method except [receive, excuse] { identical(@last_calls.gone, old @last_calls.gone) }
+  claim every method except [receive, excuse, take_reply, close_if_free, submit] {
     if (old self).is_prompt() { @is_prompt() }
-  }
-  // The ring awaits each barn until it has answered or signed off. Only then does it close the lot,
-  // and only once.
-  claim every lot, barns in @awaited {
-    @has_last_call
-      and @number == ring
-      and @intake.stopped.has(lot)
-      and every barn in 1..=@barn_count { barns.has(barn) or @has_heard_from(barn, lot) }
-  }
-  claim every entry in @outbox.placed {
-    if @has_last_call and entry.command is :close(lot) { @may_close(lot) }
-  }
-  claim every later in 0..@outbox.placed.size {
-    if @has_last_call and @outbox.placed[later].command is :close(_) {
-      every earlier in 0..later {
-        @outbox.placed[earlier].command != @outbox.placed[later].command
-      }
-    }
   }
 
 pub spec fn Gateway.has_finished(self, lot: Lot) -> Bool { @intake.has_finished(@outbox, lot) }
 
 pub spec fn Gateway.has_left(self) -> Bool { @intake.has_left(@outbox) }
+
+// Whether it hasn't gone back to a lot that it was done with at `before`, or come back from
+// leaving.
+spec fn Gateway.keeps_its_word(self, before: Gateway) -> Bool {
+  (every lot in before.intake.stopped { @intake.stopped.has(lot) })
+    and (every lot: Lot {
+      if before.has_finished(lot) { @has_finished(lot) }
+    })
+    and if before.has_left() { @has_left() }
+}
 
 // Whether it has placed nothing since `before`, except perhaps the closes that end last calls.
 pub spec fn Gateway.placed_no_bid_since(self, before: Gateway) -> Bool {
@@ -104,7 +81,7 @@ pub spec fn Gateway.may_send(self, packet: Packet) -> Bool {
     and (if packet is :to_gateway(_, :last_call(lot)) {
       @number == ring and @intake.stopped.has(lot)
     })
-    and (if packet is :to_gateway(barn, :last_call(_)) { not @gone.has(barn) })
+    and (if packet is :to_gateway(barn, :last_call(_)) { not @last_calls.gone.has(barn) })
     and (if packet is :to_gateway(_, :signed_off(barn)) { barn == @number and @has_left() })
     and if packet is :to_gateway(_, :finished(barn, lot)) { barn == @number and @has_finished(lot) }
 }
@@ -122,7 +99,8 @@ pub fn Gateway.new(
     and result.intake.stopped.size == 0
   claim not result.intake.has_signed_off
 
-  Gateway { number, barn_count, has_last_call, outbox: Outbox(number, follower_count, percentile) }
+  outbox = Outbox(number, follower_count, percentile)
+  Gateway { number, has_last_call, outbox, last_calls: LastCalls { barn_count } }
 }
 
 // Takes a bid or turns it away. With a last call, a closing command is the hammer, which only the
@@ -208,19 +186,17 @@ pub fn Gateway.receive(edit self, message: ToGateway, now: Moment) -> List<Packe
   @heard = proof_only(@heard + [message])
 
   match message {
-    :measured(_, _) | :ordered(_) | :released(_) | :confirmed(_) => return @take_reply(message, now)
+    :measured(_, _) | :ordered(_) | :released(_) | :confirmed(_) => @take_reply(message, now)
     :last_call(lot) => {
       @intake.stop(lot)
-      return @wrap_up(lot, now)
+      @intake.answer(@outbox, lot)
     }
-    :finished(barn, lot) => if edit @awaited.get(lot) is some(barns) {
-      barns.swap_remove(barn)
-      return @wrap_up(lot, now)
+    :finished(barn, lot) => {
+      @last_calls.note_answer(barn, lot)
+      @close_if_free(lot, now)
     }
-    :signed_off(barn) => return @excuse(barn, now)
+    :signed_off(barn) => @excuse(barn, now)
   }
-
-  []
 }
 
 // A reply that commits a bid may be what a last call or a signoff was waiting for.
@@ -237,7 +213,8 @@ fn Gateway.take_reply(edit self, reply: ToGateway, now: Moment) -> List<Packet> 
   claim if (old self).has_closed_all_it_can() { @has_closed_all_it_can() }
 
   some(:bid(bid)) = @outbox.receive(reply) else return []
-  @wrap_up(bid.lot, now) + @intake.word_of_signoff(@outbox)
+  if @number == ring { return @close_if_free(bid.lot, now) }
+  @intake.answer(@outbox, bid.lot) + @intake.word_of_signoff(@outbox)
 }
 
 // Probes the replicas, repeats unanswered last calls, and sends overdue requests again. A barn that
@@ -247,7 +224,7 @@ pub fn Gateway.tick(edit self, now: Moment) -> List<Packet> {
 
   if @intake.has_left(@outbox) { return @intake.word_of_signoff(@outbox) }
   var packets = @outbox.probes(now)
-  for lot, barns in @awaited { packets.append(call(barns, lot)) }
+  packets.append(@last_calls.unanswered())
   packets.append(@outbox.tick())
   packets
 }

@@ -142,6 +142,15 @@ pub fn Outbox.receive(edit self, reply: ToGateway) -> Command? {
     if (old self).follows(log) and is_true_of(:to_gateway(@gateway, reply), log) { @follows(log) }
   }
 
+  // Only the commit of a bid can settle a lot, and no reply unsettles one.
+  claim every lot: Lot {
+    if (old self).has_settled(lot) {
+      @has_settled(lot)
+    } else {
+      not @has_settled(lot) or (result is some(command) and bids_on(command, lot))
+    }
+  }
+
   // A request that isn't pending has committed already, and needs no more replies.
   match reply {
     :measured(replica, delay) => @estimator.record(replica, delay)
