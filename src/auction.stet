@@ -5,6 +5,9 @@ pub type Lot = Size  // A position in the catalog.
 pub type Dollars = Int where it >= 0
 
 pub data Bid { lot: Lot, paddle: Size, dollars: Dollars }
+
+// What an entry does. A close is the closing entry, and not the hammer that leads to it. With a
+// last call, bids can come between the two.
 pub type Command = bid(Bid) | close(Lot)
 
 // A lot's best bid, the request that carried it, and its position in the order.

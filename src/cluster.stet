@@ -1,7 +1,7 @@
 // All of the nodes, and the packets between them. Its driver chooses what happens next and what
 // the node's clock reads, but can't forge a packet. So the claims here hold for every pattern of
 // delay, loss, duplication and clock error.
-import ./auction { Bid, Command, Dollars, Lot, bids_on, closes, is_winner }
+import ./auction { Bid, Dollars, Lot, bids_on, closes, is_winner }
 import ./entry { Entry, History, breaks_sha256, digest_fixes_the_log, is_in_order }
 import ./estimator { Percentile }
 import ./follower { Follower }
@@ -16,7 +16,8 @@ import ./quorum { quick_quorum }
 pub type Ticket = Size  // Names a packet that's in flight.
 
 pub type Input =
-  | place(gateway: Size, command: Command)
+  | bid(gateway: Size, bid: Bid)
+  | hammer(gateway: Size, lot: Lot)  // With a last call, only the ring has one.
   | sign_off(barn: Size)
   | deliver(Ticket)  // The packet stays in flight until it's discarded, so it can arrive again.
   | release(Replica)
@@ -43,7 +44,7 @@ pub type Cluster {
   claim every sent in @leader.received { was_placed(sent, @gateways) }
   claim every at, follower in @followers { follower.number == at }
   claim every at, gateway in @gateways { gateway.number == at }
-  claim every method except [step, place, deliver] {
+  claim every method except [step, take_bid, hammer, deliver] {
     @gateways.map(it => it.outbox.placed) == (old @gateways).map(it => it.outbox.placed)
   }
   // Every gateway knows how many replicas there are, and the reserves never change.
@@ -65,7 +66,7 @@ pub type Cluster {
   claim every gateway in @gateways { gateway.is_prompt() }
   // With a last call, no bid is ordered after its lot's closing entry.
   claim if @has_last_call { no_bid_misses_its_close(@leader.log) }
-  claim every method except [step, place] {
+  claim every method except [step, hammer] {
     every lot: Lot { was_called(lot, @gateways) == was_called(lot, old @gateways) }
   }
   claim every method except [step, sign_off] {
@@ -149,11 +150,13 @@ pub fn Cluster.new(
 
 // Has one node act, while its own clock reads `now`. Returns the packets that it sent.
 pub fn Cluster.step(edit self, input: Input, now: Moment) -> List<Ticket> {
-  // A request is placed only when the driver says, and with the command that it gives. A last call
-  // can turn a bid away, and it puts off the closing entry.
+  // A request is placed only when the driver says, and is for the bid or the lot that it gives. A
+  // last call can turn a bid away, and it puts off the closing entry.
   claim every at, gateway in @gateways {
-    if input is :place(chosen, command) and chosen == at and (old @gateways)[at].takes(command) {
-      gateway.outbox.placed_since((old @gateways)[at].outbox, command)
+    if input is :bid(chosen, bid) and chosen == at and (old @gateways)[at].takes(bid) {
+      gateway.outbox.placed_since((old @gateways)[at].outbox, :bid(bid))
+    } else if input is :hammer(chosen, lot) and chosen == at and not @has_last_call {
+      gateway.outbox.placed_since((old @gateways)[at].outbox, :close(lot))
     } else {
       gateway.placed_no_bid_since((old @gateways)[at])
     }
@@ -162,7 +165,7 @@ pub fn Cluster.step(edit self, input: Input, now: Moment) -> List<Ticket> {
   // A last call begins at the hammer, and at nothing else.
   claim every lot: Lot {
     was_called(lot, @gateways)
-      == (was_called(lot, old @gateways) or (@has_last_call and input == :place(ring, :close(lot))))
+      == (was_called(lot, old @gateways) or (@has_last_call and input == :hammer(ring, lot)))
   }
 
   // A barn signs off when the driver says, at nothing else, and only if there are last calls.
@@ -184,7 +187,8 @@ pub fn Cluster.step(edit self, input: Input, now: Moment) -> List<Ticket> {
   claim every at, follower in @followers { follower.released_by(now, (old @followers)[at]) }
 
   packets = match input {
-    :place(gateway, command) => @place(gateway, command, now)
+    :bid(gateway, bid) => @take_bid(gateway, bid, now)
+    :hammer(gateway, lot) => @hammer(gateway, lot, now)
     :sign_off(barn) => @sign_off(barn)
     :deliver(ticket) => @deliver(ticket, now)
     :release(replica) => @release(replica, now)
@@ -195,10 +199,16 @@ pub fn Cluster.step(edit self, input: Input, now: Moment) -> List<Ticket> {
   @send(packets)
 }
 
-fn Cluster.place(edit self, gateway: Size, command: Command, now: Moment) -> List<Packet> {
+fn Cluster.take_bid(edit self, gateway: Size, bid: Bid, now: Moment) -> List<Packet> {
   claim every packet in result { @is_honest(packet) }
 
-  @gateways[gateway].place(command, now)
+  @gateways[gateway].take_bid(bid, now)
+}
+
+fn Cluster.hammer(edit self, gateway: Size, lot: Lot, now: Moment) -> List<Packet> {
+  claim every packet in result { @is_honest(packet) }
+
+  @gateways[gateway].hammer(lot, now)
 }
 
 fn Cluster.sign_off(edit self, barn: Size) -> List<Packet> {
@@ -532,7 +542,7 @@ pub proof fn bids_are_taken_until_the_hammer(cluster: Cluster, bid: Bid) {
   require not cluster.has_last_call or not was_called(bid.lot, cluster.gateways)
 
   claim every gateway in cluster.gateways {
-    gateway.takes(:bid(bid)) or (cluster.has_last_call and gateway.intake.has_signed_off)
+    gateway.takes(bid) or (cluster.has_last_call and gateway.intake.has_signed_off)
   }
 }
 

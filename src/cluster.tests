@@ -1,7 +1,7 @@
 // An adversary drives the cluster: it reorders, repeats and loses packets, and makes up a clock
 // reading for every step. The checks compare whole logs, and don't rely on the nodes' digests.
 import random
-import ./auction { Bid }
+import ./auction { Command }
 import ./entry { Entry, RequestId }
 import ./messages { ring }
 import ./samples { at_ms, stamped }
@@ -19,6 +19,14 @@ fn any_command(edit rng: random.Rng) -> Command {
   lot = rng.below(3)
   if rng.chance(0.15) { return :close(lot) }
   :bid(Bid { lot, paddle: rng.below(100), dollars: rng.below(7) })
+}
+
+// The input that has a gateway place this command, at once unless a last call stands in the way.
+fn input_for(gateway: Size, command: Command) -> Input {
+  match command {
+    :bid(bid) => :bid(gateway, bid)
+    :close(lot) => :hammer(gateway, lot)
+  }
 }
 
 fn Cluster.replicas(self) -> List<Replica> {
@@ -111,7 +119,7 @@ fn run_adversary(seed: Int, shape: Shape) -> List<Receipt> {
     now = Moment.from_ms(ms + rng.between(-clock_error, clock_error))
     if meddle(edit cluster, edit rng, now) is some((gateway, command)) {
       placed[gateway].push(command)
-      _ = cluster.step(:place(gateway, command), now)
+      _ = cluster.step(input_for(gateway, command), now)
     }
 
     check_quorums(cluster, shape)
@@ -175,9 +183,9 @@ fn run_last_calls(seed: Int, shape: Shape, signoffs: Map<Size, Int> = Map()) -> 
     match command {
       :close(lot) => {
         hammered.add(lot)
-        _ = cluster.step(:place(ring, command), now)
+        _ = cluster.step(:hammer(ring, lot), now)
       }
-      :bid(bid) => if cluster.step(:place(gateway, command), now).is_empty() {
+      :bid(bid) => if cluster.step(:bid(gateway, bid), now).is_empty() {
         expect hammered.has(bid.lot) or has_signed_off
         turned_away += 1
       } else {
@@ -237,7 +245,7 @@ test "the adversary reaches closes that follow a last call, and bids that are tu
 
 test "nothing commits while the leader is cut off from every follower" {
   var cluster = Cluster(2, 1, 95, reserves)
-  _ = cluster.step(:place(0, :close(0)), Moment.epoch())
+  _ = cluster.step(:hammer(0, 0), Moment.epoch())
   for round in 1..=6 {
     now = Moment.epoch() + round * 1h
     for input in [Input.tick_gateway(0), :release(:leader)] { _ = cluster.step(input, now) }
@@ -264,7 +272,7 @@ test "a lot isn't sold to a bid that only the leader has, even if the lost bids'
   commands = List.filled_by(257, number => stamped(number, 0).command) + [Command.close(0)]
   var cluster = Cluster(2, 1, 95, reserves)
   for number, command in commands {
-    for ticket in cluster.step(:place(0, command), at_ms(number)) {
+    for ticket in cluster.step(input_for(0, command), at_ms(number)) {
       if marks[number] == '.' or cluster.in_flight[ticket] is :to_leader(_) {
         _ = cluster.step(:deliver(ticket), at_ms(number))
       }

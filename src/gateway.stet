@@ -3,7 +3,7 @@
 // calls say when a lot may close.
 part last_call
 
-import ./auction { Command, Lot }
+import ./auction { Bid, Lot }
 import ./estimator { Percentile }
 import ./intake { Intake }
 import ./messages {
@@ -26,10 +26,10 @@ pub type Gateway {
   // The outbox gets a bid only as it's taken, counts only replies that were heard, and keeps its
   // commits.
   claim @outbox.gateway == @number and @outbox.comes_from(@heard)
-  claim every method except [place, submit] { @placed_no_bid_since(old self) }
+  claim every method except [take_bid, hammer] { @placed_no_bid_since(old self) }
   claim every method { (old @outbox.receipts).is_prefix_of(@outbox.receipts) }
   // The intake stops or signs off only when it's told to, and what it has told the ring stays true.
-  claim every method except [place, hammer, receive] {
+  claim every method except [hammer, begin_last_call, receive] {
     identical(@intake.stopped, old @intake.stopped)
   }
   claim every method except [sign_off] { @intake.has_signed_off == old @intake.has_signed_off }
@@ -39,7 +39,7 @@ pub type Gateway {
   claim @awaits_every_barn_it_must() and @has_closed_only_what_it_may()
   claim every method { @last_calls.barn_count == old @last_calls.barn_count }
   claim every method except [receive, excuse] { identical(@last_calls.gone, old @last_calls.gone) }
-  claim every method except [receive, excuse, take_reply, close_if_free, submit] {
+  claim every method except [receive, excuse, take_reply, close_if_free] {
     if (old self).is_prompt() { @is_prompt() }
   }
 
@@ -65,12 +65,9 @@ pub spec fn Gateway.placed_no_bid_since(self, before: Gateway) -> Bool {
     }
 }
 
-// Whether this command would become a request at once.
-pub spec fn Gateway.takes(self, command: Command) -> Bool {
-  match command {
-    :bid(bid) => not @intake.has_signed_off and not @intake.stopped.has(bid.lot)
-    :close(_) => not @has_last_call
-  }
+// Whether this bid would become a request.
+pub spec fn Gateway.takes(self, bid: Bid) -> Bool {
+  not @intake.has_signed_off and not @intake.stopped.has(bid.lot)
 }
 
 // Whether a packet speaks for no replica, and all that it says of this gateway is true.
@@ -103,49 +100,42 @@ pub fn Gateway.new(
   Gateway { number, has_last_call, outbox, last_calls: LastCalls { barn_count } }
 }
 
-// Takes a bid or turns it away. With a last call, a closing command is the hammer, which only the
-// ring has.
-pub fn Gateway.place(edit self, command: Command, now: Moment) -> List<Packet> {
+// Takes a bid or turns it away.
+pub fn Gateway.take_bid(edit self, bid: Bid, now: Moment) -> List<Packet> {
   claim every packet in result { @may_send(packet) }
   claim every log: List<Placement> {
     if (old @outbox).follows(log) { @outbox.follows(log) }
   }
 
-  claim if (old self).takes(command) {
-    @outbox.placed_since(old @outbox, command)
+  // A bid that's taken is sent, and one that's turned away leaves no trace.
+  claim if (old self).takes(bid) {
+    @outbox.placed_since(old @outbox, :bid(bid)) and not result.is_empty()
   } else {
-    @placed_no_bid_since(old self)
-  }
-
-  // Only a last call's hammer stops it here.
-  claim every lot: Lot {
-    @intake.stopped.has(lot)
-      == ((old @intake.stopped).has(lot) or (@has_last_call and command == :close(lot)))
-  }
-
-  // A bid that's turned away leaves no trace.
-  claim if command is :bid(bid)
-      and (old @intake.has_signed_off or (old @intake.stopped).has(bid.lot)) {
     result.is_empty() and identical(self, old self)
   }
 
-  match command {
-    :bid(bid) if not @intake.is_open(bid.lot) => []
-    :close(lot) if @has_last_call => @hammer(lot, now)
-    else => @submit(command, now)
-  }
+  if @intake.is_open(bid.lot) { @outbox.submit(:bid(bid), now) } else { [] }
 }
 
-fn Gateway.submit(edit self, command: Command, now: Moment) -> List<Packet> {
-  proved require @takes(command)
-    or (command is :close(lot)
-      and @may_close(lot)
-      and every entry in @outbox.placed { entry.command != command })
-
+// The hammer places the lot's closing entry at once, or else begins the last call that leads to it.
+pub fn Gateway.hammer(edit self, lot: Lot, now: Moment) -> List<Packet> {
   claim every packet in result { @may_send(packet) }
-  claim @outbox.placed_since(old @outbox, command)
+  claim every log: List<Placement> {
+    if (old @outbox).follows(log) { @outbox.follows(log) }
+  }
 
-  @outbox.submit(command, now)
+  claim if @has_last_call {
+    @placed_no_bid_since(old self)
+  } else {
+    @outbox.placed_since(old @outbox, :close(lot))
+  }
+
+  // Only a last call's hammer stops it here.
+  claim every it: Lot {
+    @intake.stopped.has(it) == ((old @intake.stopped).has(it) or (@has_last_call and it == lot))
+  }
+
+  if @has_last_call { @begin_last_call(lot, now) } else { @outbox.submit(:close(lot), now) }
 }
 
 // A barn stops taking bids for the day. Without a last call nobody waits for it, so nothing

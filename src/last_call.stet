@@ -57,7 +57,7 @@ fn LastCalls.has_every_answer(self, lot: Lot) -> Bool {
 fn LastCalls.end(edit self, lot: Lot) { @awaited.swap_remove(lot) }
 
 // The ring stops taking bids on the lot, and calls the barns.
-fn Gateway.hammer(edit self, lot: Lot, now: Moment) -> List<Packet> {
+fn Gateway.begin_last_call(edit self, lot: Lot, now: Moment) -> List<Packet> {
   require @has_last_call and @number == ring
 
   claim every packet in result { @may_send(packet) }
@@ -71,6 +71,9 @@ fn Gateway.hammer(edit self, lot: Lot, now: Moment) -> List<Packet> {
 // the lot have committed.
 fn Gateway.close_if_free(edit self, lot: Lot, now: Moment) -> List<Packet> {
   claim every packet in result { @may_send(packet) }
+  claim every log: List<Placement> {
+    if (old @outbox).follows(log) { @outbox.follows(log) }
+  }
 
   // It closes this lot unless it's held up, and leaves the others as they were.
   claim if (old @last_calls.awaited).has(lot) { @has_closed(lot) or @is_held_up(lot) }
@@ -88,7 +91,7 @@ fn Gateway.close_if_free(edit self, lot: Lot, now: Moment) -> List<Packet> {
 
   if not @last_calls.has_every_answer(lot) or @outbox.has_pending_bid(lot) { return [] }
   @last_calls.end(lot)
-  @submit(:close(lot), now)
+  @outbox.submit(:close(lot), now)
 }
 
 // The ring stops waiting for a barn, and places the closes that this frees in the order of their

@@ -1,21 +1,26 @@
 // A made-up livestock sale: the catalog, and who bids what and when. Bidders don't react to the
 // results, so one seed gives the same sale on any network.
 import random
-import ./auction { Bid, Command, Dollars }
+import ./auction { Bid, Command, Dollars, Lot }
 import ./messages { ring }
 
 pub data Listing { title: Text, reserve: Dollars }
 
-// Only a barn signs off, and that never enters the order.
-pub type Deed = place(Command) | sign_off
+// Only the ring has a hammer. Only a barn signs off, and that never enters the order.
+pub type Deed = bid(Bid) | hammer(Lot) | sign_off
 
 // `after` is the true time since the sale opened.
 pub data Action { after: Duration, gateway: Size, deed: Deed }
 
 pub data Sale { catalog: List<Listing>, actions: List<Action> }
 
+// The entries that the sale leads to, if no bid is turned away.
 pub fn Sale.commands(self) -> List<Command> {
-  @actions.filter_map(action => if action.deed is :place(command) { command } else { none })
+  @actions.filter_map(action => match action.deed {
+    :bid(bid) => some(Command.bid(bid))
+    :hammer(lot) => some(Command.close(lot))
+    :sign_off => none
+  })
 }
 
 const livestock: List<Text> = [
@@ -40,11 +45,11 @@ pub fn generate(seed: Int, lots: Size, bids_per_lot: Size, barns: Size) -> Sale 
       paddle = (gateway + 1) * 100 + rng.between(1, paddles_per_gateway)
       dollars = (reserve * 80 / 100 + climb * count / bids_per_lot + rng.below(40)).round_up(5)
       bid = Bid { lot, paddle, dollars }
-      sale.actions.push(Action { after, gateway, deed: :place(:bid(bid)) })
+      sale.actions.push(Action { after, gateway, deed: :bid(bid) })
     }
 
     after += pause_between_bids(edit rng)
-    sale.actions.push(Action { after, gateway: ring, deed: :place(:close(lot)) })
+    sale.actions.push(Action { after, gateway: ring, deed: :hammer(lot) })
     after += pause_between_lots
   }
 
@@ -53,7 +58,7 @@ pub fn generate(seed: Int, lots: Size, bids_per_lot: Size, barns: Size) -> Sale 
 
 fn pause_between_bids(edit rng: random.Rng) -> Duration { rng.between(1, 30_000) * 1us }
 
-test "each lot has its bids, and then the ring closes it" (seed: Int) {
+test "each lot has its bids, and then its hammer" (seed: Int) {
   (bids, barns) = (each(0, 5), each(0, 3))
   sale = generate(seed, 9, bids, barns)
   expect sale.catalog.size == 9 and sale.actions.size == 9 * (bids + 1)
@@ -61,9 +66,9 @@ test "each lot has its bids, and then the ring closes it" (seed: Int) {
   for at, action in sale.actions {
     lot = at / (bids + 1)
     if at % (bids + 1) == bids {
-      expect action.deed == :place(:close(lot)) and action.gateway == ring
+      expect action.deed == :hammer(lot) and action.gateway == ring
     } else {
-      expect action.deed is :place(:bid(bid)) and bid.lot == lot and action.gateway <= barns
+      expect action.deed is :bid(bid) and bid.lot == lot and action.gateway <= barns
     }
   }
 }

@@ -67,12 +67,12 @@ fn Reader.read_line(edit self, line: [u8], number: Size) {
     ["lot", ..] => fail Problem.bad_listing
     [time, "bid", lot, from, paddle, dollars] => {
       bid = Bid { lot: @lot(lot), paddle: whole_number(paddle), dollars: whole_number(dollars) }
-      @add_action(time, @gateway(from), :place(:bid(bid)))
+      @add_action(time, @gateway(from), :bid(bid))
     }
     [time, "hammer", word] => {
       lot = @lot(word)
       if @unhammered[lot].take() is none { fail Problem.second_hammer }
-      @add_action(time, ring, :place(:close(lot)))
+      @add_action(time, ring, :hammer(lot))
     }
     [time, "signoff", word] => {
       barn = counted(word, @barns) else fail Problem.bad_barn

@@ -1,11 +1,11 @@
 import ./sale
 
 fn bid_at(after: Duration, lot: Lot, gateway: Size, paddle: Size, dollars: Int) -> Action {
-  Action { after, gateway, deed: :place(:bid(Bid { lot, paddle, dollars })) }
+  Action { after, gateway, deed: :bid(Bid { lot, paddle, dollars }) }
 }
 
 fn hammer_at(after: Duration, lot: Lot) -> Action {
-  Action { after, gateway: ring, deed: :place(:close(lot)) }
+  Action { after, gateway: ring, deed: :hammer(lot) }
 }
 
 test "lots may overlap, bids may follow the hammer, and each limit can be reached" {
@@ -45,8 +45,8 @@ test "a made-up sale that's written down reads back the same" (seed: Int) {
   for action in planned.actions {
     from = if action.gateway == ring { "ring" } else { "{action.gateway}" }
     text.add(match action.deed {
-      :place(:bid(bid)) => "{action.after} bid {bid.lot + 1} {from} {bid.paddle} {bid.dollars}\n"
-      :place(:close(lot)) => "{action.after} hammer {lot + 1}\n"
+      :bid(bid) => "{action.after} bid {bid.lot + 1} {from} {bid.paddle} {bid.dollars}\n"
+      :hammer(lot) => "{action.after} hammer {lot + 1}\n"
       :sign_off => panic("a made-up sale has no signoffs")
     })
   }

@@ -1,6 +1,6 @@
 // Runs a sale on a cluster in simulated time, and measures it by the true clock, which no node
 // sees.
-import ./auction { Bid, Command, Lot }
+import ./auction { Bid, Lot }
 import ./cluster { Cluster, Input, Ticket }
 import ./entry { RequestId }
 import ./estimator { Percentile }
@@ -152,19 +152,16 @@ fn Simulation.advance(edit self) {
 }
 
 fn Simulation.act(edit self, action: Action) {
+  gateway = action.gateway
   match action.deed {
-    :place(command) => @place(action.gateway, command)
-    :sign_off => @step(:gateway(action.gateway), :sign_off(action.gateway))
-  }
-}
-
-fn Simulation.place(edit self, gateway: Size, command: Command) {
-  has_departed = @step_gateway(gateway, :place(gateway, command))
-  match command {
-    :bid(bid) => if not has_departed {
+    :bid(bid) => if not @step_gateway(gateway, :bid(gateway, bid)) {
       @turned_away.push(Refusal { gateway, bid, after_hammer: @now - @hammers[bid.lot] })
     }
-    :close(lot) => @hammers[lot] = @now
+    :hammer(lot) => {
+      _ = @step_gateway(gateway, :hammer(gateway, lot))
+      @hammers[lot] = @now
+    }
+    :sign_off => @step(:gateway(gateway), :sign_off(gateway))
   }
 }
 

@@ -5,11 +5,11 @@ const calm = Conditions { delay: 20ms, jitter: 0s, clock_error: 0s, loss: 0 }
 const three = Setup { seed: 1, replicas: 3, down: 0, barns: 2, percentile: 95, conditions: calm }
 
 fn bid_from(gateway: Size, after: Duration, dollars: Int) -> Action {
-  Action { after, gateway, deed: :place(:bid(Bid { lot: 0, paddle: gateway, dollars })) }
+  Action { after, gateway, deed: :bid(Bid { lot: 0, paddle: gateway, dollars }) }
 }
 
 fn hammer_at(after: Duration, lot: Lot = 0) -> Action {
-  Action { after, gateway: 0, deed: :place(:close(lot)) }
+  Action { after, gateway: 0, deed: :hammer(lot) }
 }
 
 fn signoff(barn: Size, after: Duration) -> Action {
@@ -52,7 +52,7 @@ test "with jitter, an entry is held from its arrival until its deadline" {
 test "a hold is timed from an entry's first arrival, however often it's sent again" {
   // The ring's clock is a second fast as it stamps, so it retries at every tick while it waits.
   var simulation = Simulation(three, one_lot([])), copies = 0
-  sent = simulation.cluster.step(:place(0, :close(0)), Moment.epoch() + 1s)
+  sent = simulation.cluster.step(:hammer(0, 0), Moment.epoch() + 1s)
   simulation.transmit(:gateway(0), sent)
   while simulation.holds.any((_, holds) => holds.is_empty()) {
     if simulation.agenda.peek()?.event is some(:arrive(ticket))
@@ -155,7 +155,7 @@ fn jumbled_sale(seed: Int, barns: Size, pause: Duration) -> Sale {
 
   for paddle in 0..15 {
     bid = Bid { lot: rng.below(3), paddle, dollars: rng.between(99, 103) }
-    actions.push(Action { after, gateway: rng.between(0, barns), deed: :place(:bid(bid)) })
+    actions.push(Action { after, gateway: rng.between(0, barns), deed: :bid(bid) })
   }
 
   rng.shuffle(edit actions)
@@ -189,20 +189,20 @@ fn check_last_calls(setup: Setup, planned: Sale) {
 
   var hammered = Set<Size>()
   for action in planned.actions {
-    :place(placed) = action.deed else continue
-    match placed {
-      :close(lot) => {
+    match action.deed {
+      :hammer(lot) => {
         hammered.add(lot)
-        expect order.count(command => command == placed) == 1
+        expect order.count(command => command == :close(lot)) == 1
       }
       :bid(bid) => {
-        entered = order.count(command => command == placed)
+        entered = order.count(command => command == :bid(bid))
         expect entered + result.turned_away.count(refusal => refusal.bid == bid) == 1
         if not hammered.has(bid.lot) { expect entered == 1 }
         if hammered.has(bid.lot) and action.gateway == 0 { expect entered == 0 }
         close = order.find(:close(bid.lot)) else panic("every lot closes")
-        expect not order[close..].has(placed)
+        expect not order[close..].has(:bid(bid))
       }
+      :sign_off => {}
     }
   }
 }
