@@ -2,9 +2,10 @@
 import unicode { format_table }
 import ./auction { Best, Command, Outcome }
 import ./messages { Replica, ring }
+import ./meter { Run, Trip }
 import ./quorum
 import ./sale { Sale }
-import ./simulation { Run, Setup, Trip }
+import ./simulation { Setup }
 import ./world { Conditions }
 
 pub fn describe(setup: Setup, sale: Sale, run: Run) -> Text {

@@ -1,11 +1,8 @@
-// Runs a sale on a cluster in simulated time, and measures it by the true clock, which no node
-// sees.
-import ./auction { Bid, Lot }
+// Runs a sale on a cluster in simulated time.
 import ./cluster { Cluster, Input, Ticket }
-import ./entry { RequestId }
 import ./estimator { Percentile }
-import ./messages { Packet, Placement, Replica }
-import ./outbox { Receipt }
+import ./messages { Packet, Replica }
+import ./meter { Meter, Run, Step }
 import ./sale { Action, Sale }
 import ./world { Conditions, Node, World }
 
@@ -19,20 +16,6 @@ pub data Setup {
   has_last_call: Bool = false,
 } where 2 * down < replicas
 
-// One request, from when it was placed until its gateway knew that it had committed.
-pub data Trip { receipt: Receipt, margin: Duration, took: Duration }
-
-// A bid that was placed at a gateway that had stopped, and how long after its lot's hammer.
-pub data Refusal { gateway: Size, bid: Bid, after_hammer: Duration }
-
-pub data Run {
-  log: List<Placement>,
-  trips: List<Trip>,                    // In the order of the log.
-  holds: Map<Replica, List<Duration>>,  // How long each live replica held what it released.
-  turned_away: List<Refusal>,
-  closes: List<Duration>,  // From each hammer until the ring learned the result.
-}
-
 type Event = act(Action) | arrive(Ticket) | alarm(Replica) | tick | step_clock(Node)
 
 data Scheduled { at: Moment, may_release: Bool, sequence: Int, event: Event }
@@ -41,23 +24,15 @@ fn is_sooner(a: Scheduled, b: Scheduled) -> Bool {
   (a.at, a.may_release, a.sequence) < (b.at, b.may_release, b.sequence)
 }
 
-data Departure { true_time: Moment, clock: Moment }
-
 type Simulation {
   setup: Setup,
   world: World,
   cluster: Cluster,
+  meter: Meter,
   now: Moment = Moment.epoch(),
   agenda: Heap<Scheduled> = Heap(),
   next_sequence: Int = 0,
   alarms: Map<Replica, Moment> = Map(),
-  departures: Map<RequestId, Departure> = Map(),
-  arrivals: Map<(Replica, RequestId), Moment> = Map(),
-  trips: List<Trip> = [],
-  holds: Map<Replica, List<Duration>> = Map(),
-  hammers: Map<Lot, Moment> = Map(),
-  turned_away: List<Refusal> = [],
-  closes: List<Duration> = [],
 }
 
 // Runs until every command has committed or been turned away, and every live follower has the
@@ -66,13 +41,7 @@ pub fn run(setup: Setup, sale: Sale) -> Run {
   var simulation = Simulation(setup, sale)
   commands = sale.commands().size
   while not simulation.has_settled(commands) { simulation.advance() }
-  Run {
-    log: simulation.cluster.leader.log,
-    trips: simulation.trips.sorted_by(trip => trip.receipt.commit.placement.position),
-    holds: simulation.holds,
-    turned_away: simulation.turned_away,
-    closes: simulation.closes,
-  }
+  simulation.meter.finish(simulation.cluster.leader.log)
 }
 
 fn Simulation.new(setup: Setup, sale: Sale) -> Simulation {
@@ -87,13 +56,11 @@ fn Simulation.new(setup: Setup, sale: Sale) -> Simulation {
       reserves,
       setup.has_last_call,
     ),
+    meter: Meter(setup.barns + 1, setup.live_replicas()),
   }
 
   for gateway in 0..=setup.barns { simulation.step_clock(:gateway(gateway)) }
-  for replica in setup.live_replicas() {
-    simulation.step_clock(:replica(replica))
-    simulation.holds[replica] = []
-  }
+  for replica in setup.live_replicas() { simulation.step_clock(:replica(replica)) }
 
   // The sale opens once the gateways have had time to measure their delays. Its actions are all
   // scheduled now, so each comes before any last call that reaches its barn at the same moment.
@@ -110,8 +77,8 @@ fn Setup.live_replicas(self) -> List<Replica> {
 }
 
 fn Simulation.has_settled(self, commands: Size) -> Bool {
-  requests = commands - @turned_away.size
-  @trips.size == requests
+  requests = commands - @meter.turned_away.size
+  @meter.trips.size == requests
     and @cluster.followers[..@setup.live_followers()].all(it => it.confirmed.size == requests)
 }
 
@@ -144,7 +111,7 @@ fn Simulation.advance(edit self) {
     :alarm(replica) => {
       // This one is spent, so another may be set for the same microsecond.
       if @alarms.get(replica) == @now { _ = @alarms.swap_remove(replica) }
-      @release_due(replica)
+      @wake(replica)
     }
     :tick => @tick()
     :step_clock(node) => @step_clock(node)
@@ -153,73 +120,25 @@ fn Simulation.advance(edit self) {
 
 fn Simulation.act(edit self, action: Action) {
   gateway = action.gateway
-  match action.deed {
-    :bid(bid) => if not @step_gateway(gateway, :bid(gateway, bid)) {
-      @turned_away.push(Refusal { gateway, bid, after_hammer: @now - @hammers[bid.lot] })
-    }
-    :hammer(lot) => {
-      _ = @step_gateway(gateway, :hammer(gateway, lot))
-      @hammers[lot] = @now
-    }
-    :sign_off => @step(:gateway(gateway), :sign_off(gateway))
-  }
-}
-
-// Returns whether the gateway placed a request. After a last call, a message can make the ring do
-// so, and word of a signoff can make it place several.
-fn Simulation.step_gateway(edit self, gateway: Size, input: Input) -> Bool {
-  before = @cluster.gateways[gateway].outbox.request_count
-  @step(:gateway(gateway), input)
-  after = @cluster.gateways[gateway].outbox.request_count
-  for number in before..after {
-    clock = @world.clock(:gateway(gateway), @now)
-    @departures[RequestId { gateway, number }] = Departure { true_time: @now, clock }
-  }
-
-  after > before
+  @step(:gateway(gateway), match action.deed {
+    :bid(bid) => :bid(gateway, bid)
+    :hammer(lot) => :hammer(gateway, lot)
+    :sign_off => :sign_off(gateway)
+  })
 }
 
 fn Simulation.arrive(edit self, ticket: Ticket, may_release: Bool) {
-  packet = @cluster.in_flight[ticket]
-  match destination(packet) {
-    :replica(replica) => {
-      if packet is :to_leader(:submit(entry)) | :to_follower(_, :submit(entry)) {
-        _ = @arrivals.get_or_insert((replica, entry.id), @now)
-      }
-
-      @step(:replica(replica), :deliver(ticket))
-      if may_release { @release_due(replica) } else { @set_alarm(replica) }
-    }
-    :gateway(gateway) => {
-      known = @cluster.gateways[gateway].outbox.receipts.size
-      _ = @step_gateway(gateway, :deliver(ticket))
-      if @cluster.gateways[gateway].outbox.receipts.get(known) is some(receipt) {
-        @record_trip(receipt)
-      }
-    }
-  }
-
+  node = destination(@cluster.in_flight[ticket])
+  @step(node, :deliver(ticket))
   @cluster.discard(ticket)
-}
-
-fn Simulation.record_trip(edit self, receipt: Receipt) {
-  departure = @departures[receipt.sent.id]
-  margin = receipt.sent.deadline - departure.clock
-  @trips.push(Trip { receipt, margin, took: @now - departure.true_time })
-  if receipt.sent.command is :close(lot) { @closes.push(@now - @hammers[lot]) }
+  :replica(replica) = node else return
+  if may_release { @wake(replica) } else { @set_alarm(replica) }
 }
 
 // Lets a replica release what's due. An alarm that's out of date is harmless, since the replica
 // reads its clock again.
-fn Simulation.release_due(edit self, replica: Replica) {
-  tickets = @cluster.step(:release(replica), @world.clock(:replica(replica), @now))
-  for ticket in tickets {
-    if released_request(@cluster.in_flight[ticket]) is some(id) {
-      @holds[replica].push(@now - @arrivals[(replica, id)])
-    }
-  }
-
-  @transmit(:replica(replica), tickets)
+fn Simulation.wake(edit self, replica: Replica) {
+  @step(:replica(replica), :release(replica))
   @set_alarm(replica)
 }
 
@@ -242,8 +161,12 @@ fn Simulation.step_clock(edit self, node: Node) {
   if node is :replica(replica) { @set_alarm(replica) }
 }
 
+// Every step of every node goes through here, and so is measured.
 fn Simulation.step(edit self, node: Node, input: Input) {
-  @transmit(node, @cluster.step(input, @world.clock(node, @now)))
+  clock = @world.clock(node, @now)
+  sent = @cluster.step(input, clock)
+  @meter.record(Step { node, input, now: @now, clock, sent }, @cluster)
+  @transmit(node, sent)
 }
 
 fn Simulation.transmit(edit self, from: Node, tickets: [Ticket]) {
@@ -263,13 +186,5 @@ fn destination(packet: Packet) -> Node {
     :to_leader(_) => :replica(:leader)
     :to_follower(follower, _) => :replica(:follower(follower))
     :to_gateway(gateway, _) => :gateway(gateway)
-  }
-}
-
-fn released_request(packet: Packet) -> RequestId? {
-  match packet {
-    :to_gateway(_, :ordered(placement)) => placement.entry.id
-    :to_gateway(_, :released(vote)) => vote.id
-    else => none
   }
 }

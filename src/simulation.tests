@@ -1,5 +1,8 @@
 import random
+import ./auction { Bid, Lot }
+import ./messages { Placement }
 import ./sale { Listing }
+import ./outbox
 
 const calm = Conditions { delay: 20ms, jitter: 0s, clock_error: 0s, loss: 0 }
 const three = Setup { seed: 1, replicas: 3, down: 0, barns: 2, percentile: 95, conditions: calm }
@@ -54,7 +57,7 @@ test "a hold is timed from an entry's first arrival, however often it's sent aga
   var simulation = Simulation(three, one_lot([])), copies = 0
   sent = simulation.cluster.step(:hammer(0, 0), Moment.epoch() + 1s)
   simulation.transmit(:gateway(0), sent)
-  while simulation.holds.any((_, holds) => holds.is_empty()) {
+  while simulation.meter.holds.any((_, holds) => holds.is_empty()) {
     if simulation.agenda.peek()?.event is some(:arrive(ticket))
         and simulation.cluster.in_flight[ticket] is :to_leader(:submit(_)) {
       copies += 1
@@ -64,7 +67,7 @@ test "a hold is timed from an entry's first arrival, however often it's sent aga
   }
 
   expect copies > 1
-  for _, holds in simulation.holds { expect holds == [1s + 1us - 10ms] }
+  for _, holds in simulation.meter.holds { expect holds == [1s + 1us - 10ms] }
 }
 
 test "five replicas stay quick with one down, and take the slow path with two" {
@@ -344,10 +347,10 @@ test "with true clocks, an entry that reaches a replica by its deadline is on ti
     simulation.advance()
   }
 
-  for trip in simulation.trips {
+  for trip in simulation.meter.trips {
     sent = trip.receipt.sent
     if trip.receipt.was_restamped() {
-      expect simulation.arrivals[(:leader, sent.id)] > sent.deadline
+      expect simulation.meter.arrivals[(:leader, sent.id)] > sent.deadline
     }
   }
 }
