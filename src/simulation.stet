@@ -1,4 +1,5 @@
 // Runs a sale on a cluster in simulated time.
+import ./agenda { Agenda }
 import ./cluster { Cluster, Input, Ticket }
 import ./estimator { Percentile }
 import ./messages { Packet, Replica }
@@ -16,23 +17,12 @@ pub data Setup {
   has_last_call: Bool = false,
 } where 2 * down < replicas
 
-type Event = act(Action) | arrive(Ticket) | alarm(Replica) | tick | step_clock(Node)
-
-data Scheduled { at: Moment, may_release: Bool, sequence: Int, event: Event }
-
-fn is_sooner(a: Scheduled, b: Scheduled) -> Bool {
-  (a.at, a.may_release, a.sequence) < (b.at, b.may_release, b.sequence)
-}
-
 type Simulation {
   setup: Setup,
   world: World,
   cluster: Cluster,
   meter: Meter,
-  now: Moment = Moment.epoch(),
-  agenda: Heap<Scheduled> = Heap(),
-  next_sequence: Int = 0,
-  alarms: Map<Replica, Moment> = Map(),
+  agenda: Agenda = Agenda(),
 }
 
 // Runs until every command has committed or been turned away, and every live follower has the
@@ -64,9 +54,12 @@ fn Simulation.new(setup: Setup, sale: Sale) -> Simulation {
 
   // The sale opens once the gateways have had time to measure their delays. Its actions are all
   // scheduled now, so each comes before any last call that reaches its barn at the same moment.
-  simulation.schedule(0s, :tick)
+  simulation.agenda.schedule(0s, :tick)
   warm_up = setup.conditions.tick_interval() * estimator.window
-  for action in sale.actions { simulation.schedule(warm_up + action.after, :act(action)) }
+  for action in sale.actions {
+    simulation.agenda.schedule(warm_up + action.after, :act(action))
+  }
+
   simulation
 }
 
@@ -82,39 +75,21 @@ fn Simulation.has_settled(self, commands: Size) -> Bool {
     and @cluster.followers[..@setup.live_followers()].all(it => it.confirmed.size == requests)
 }
 
-fn Simulation.schedule(edit self, wait: Duration, event: Event) {
-  at = @now + wait
-  may_release = @may_release(event, at)
-  @agenda.push(Scheduled { at, may_release, sequence: @next_sequence, event }, is_sooner)
-  @next_sequence += 1
-}
-
-// Whether this event lets a replica release what's due. Such events go last in their microsecond,
-// after all that can bring an entry in time. So an entry that just meets its deadline is held
-// before any other is released, and takes its place by rank.
-fn Simulation.may_release(self, event: Event, at: Moment) -> Bool {
-  :arrive(ticket) = event else return event is :alarm(_)
-  match @cluster.in_flight[ticket] {
-    :to_gateway(_, _) => false
-    :to_leader(:submit(entry)) | :to_follower(_, :submit(entry)) =>
-      entry.deadline < at - @setup.conditions.clock_error  // It's late by any clock.
-    else => true
-  }
-}
-
 fn Simulation.advance(edit self) {
-  next = @agenda.pop(is_sooner) else panic("a tick is always scheduled")
-  @now = next.at
-  match next.event {
+  event = @agenda.advance() else panic("a tick is always scheduled")
+  match event {
     :act(action) => @act(action)
-    :arrive(ticket) => @arrive(ticket, next.may_release)
-    :alarm(replica) => {
-      // This one is spent, so another may be set for the same microsecond.
-      if @alarms.get(replica) == @now { _ = @alarms.swap_remove(replica) }
-      @wake(replica)
-    }
     :tick => @tick()
     :step_clock(node) => @step_clock(node)
+    :arrive(node, ticket) => {
+      @deliver(node, ticket)
+      if node is :replica(replica) { @set_alarm(replica) }
+    }
+    :arrive_and_wake(replica, ticket) => {
+      @deliver(:replica(replica), ticket)
+      @wake(replica)
+    }
+    :alarm(replica) => @wake(replica)
   }
 }
 
@@ -127,12 +102,9 @@ fn Simulation.act(edit self, action: Action) {
   })
 }
 
-fn Simulation.arrive(edit self, ticket: Ticket, may_release: Bool) {
-  node = destination(@cluster.in_flight[ticket])
+fn Simulation.deliver(edit self, node: Node, ticket: Ticket) {
   @step(node, :deliver(ticket))
   @cluster.discard(ticket)
-  :replica(replica) = node else return
-  if may_release { @wake(replica) } else { @set_alarm(replica) }
 }
 
 // Lets a replica release what's due. An alarm that's out of date is harmless, since the replica
@@ -145,40 +117,53 @@ fn Simulation.wake(edit self, replica: Replica) {
 // Sets an alarm for when the replica's clock will reach its next deadline, or for now if it has.
 fn Simulation.set_alarm(edit self, replica: Replica) {
   deadline = @cluster.next_deadline(replica) else return
-  wait = max(deadline - @world.clock(:replica(replica), @now), 0s)
-  if @alarms.put(replica, @now + wait) != @now + wait { @schedule(wait, :alarm(replica)) }
+  @agenda.set_alarm(replica, max(deadline - @clock(:replica(replica)), 0s))
 }
 
 // Ticks come from steady timers, which a step of the clock doesn't move.
 fn Simulation.tick(edit self) {
   @step(:replica(:leader), :tick_leader)
   for gateway in 0..=@setup.barns { @step(:gateway(gateway), :tick_gateway(gateway)) }
-  @schedule(@setup.conditions.tick_interval(), :tick)
+  @agenda.schedule(@setup.conditions.tick_interval(), :tick)
 }
 
 fn Simulation.step_clock(edit self, node: Node) {
-  @schedule(@world.step_clock(node), :step_clock(node))
+  @agenda.schedule(@world.step_clock(node), :step_clock(node))
   if node is :replica(replica) { @set_alarm(replica) }
 }
 
+fn Simulation.clock(self, node: Node) -> Moment { @world.clock(node, @agenda.now) }
+
 // Every step of every node goes through here, and so is measured.
 fn Simulation.step(edit self, node: Node, input: Input) {
-  clock = @world.clock(node, @now)
+  clock = @clock(node)
   sent = @cluster.step(input, clock)
-  @meter.record(Step { node, input, now: @now, clock, sent }, @cluster)
+  @meter.record(Step { node, input, now: @agenda.now, clock, sent }, @cluster)
   @transmit(node, sent)
 }
 
 fn Simulation.transmit(edit self, from: Node, tickets: [Ticket]) {
   for ticket in tickets {
-    to = destination(@cluster.in_flight[ticket])
+    packet = @cluster.in_flight[ticket]
+    to = destination(packet)
     is_down = to is :replica(:follower(follower)) and follower >= @setup.live_followers()
     if not is_down and @world.transit(from, to) is some(wait) {
-      @schedule(wait, :arrive(ticket))
+      // A packet wakes a replica, unless it brings an entry that may be in time. That is only held
+      // at first, since others with the same deadline may come in the same microsecond.
+      @agenda.schedule(wait, match to {
+        :replica(replica) if not @may_be_in_time(packet, wait) => :arrive_and_wake(replica, ticket)
+        else => :arrive(to, ticket)
+      })
     } else {
       @cluster.discard(ticket)
     }
   }
+}
+
+// Whether the packet brings an entry that some clock could find in time, when this wait is over.
+fn Simulation.may_be_in_time(self, packet: Packet, wait: Duration) -> Bool {
+  packet is :to_leader(:submit(entry)) | :to_follower(_, :submit(entry))
+    and @world.slowest_clock(@agenda.now + wait) <= entry.deadline
 }
 
 fn destination(packet: Packet) -> Node {

@@ -1,4 +1,5 @@
 import random
+import ./agenda { Event }
 import ./auction { Bid, Lot }
 import ./messages { Placement }
 import ./sale { Listing }
@@ -21,6 +22,11 @@ fn signoff(barn: Size, after: Duration) -> Action {
 
 fn one_lot(actions: [Action]) -> Sale {
   Sale { catalog: [Listing { title: "Angus steer", reserve: 100 }], actions }
+}
+
+// The packet that this event delivers.
+fn ticket_in(event: Event) -> Ticket? {
+  if event is :arrive(_, ticket) | :arrive_and_wake(_, ticket) { ticket } else { none }
 }
 
 test "on a calm network, every request is quick, and takes one round trip with no holding" {
@@ -58,7 +64,8 @@ test "a hold is timed from an entry's first arrival, however often it's sent aga
   sent = simulation.cluster.step(:hammer(0, 0), Moment.epoch() + 1s)
   simulation.transmit(:gateway(0), sent)
   while simulation.meter.holds.any((_, holds) => holds.is_empty()) {
-    if simulation.agenda.peek()?.event is some(:arrive(ticket))
+    if simulation.agenda.queue.peek()?.event is some(event)
+        and ticket_in(event) is some(ticket)
         and simulation.cluster.in_flight[ticket] is :to_leader(:submit(_)) {
       copies += 1
     }
@@ -342,8 +349,8 @@ test "with true clocks, an entry that reaches a replica by its deadline is on ti
   planned = jumbled_sale(seed, 3, tight.pause)
   var simulation = Simulation(setup, planned)
   while not simulation.has_settled(planned.actions.size) {
-    next = simulation.agenda.peek() else panic("a tick is always scheduled")
-    if next.event is :arrive(ticket) { check_on_time(simulation.cluster, ticket, next.at) }
+    next = simulation.agenda.queue.peek() else panic("a tick is always scheduled")
+    if ticket_in(next.event) is some(ticket) { check_on_time(simulation.cluster, ticket, next.at) }
     simulation.advance()
   }
 
@@ -376,8 +383,8 @@ test "no replica sleeps past a deadline, even if its clock jumps, and all end up
   var simulation = Simulation(setup, planned)
   while not simulation.has_settled(planned.actions.size) {
     simulation.advance()
-    next = simulation.agenda.peek() else panic("a tick is always scheduled")
-    if next.at == simulation.now { continue }
+    next = simulation.agenda.queue.peek() else panic("a tick is always scheduled")
+    if next.at == simulation.agenda.now { continue }
     for replica in setup.live_replicas() {
       deadline = simulation.cluster.next_deadline(replica) else continue
       expect deadline >= simulation.world.clock(:replica(replica), next.at)
@@ -389,5 +396,5 @@ test "no replica sleeps past a deadline, even if its clock jumps, and all end up
 
   // A packet is kept only while it's on its way.
   expect simulation.cluster.in_flight.size
-    == simulation.agenda.unordered().count(it => it.event is :arrive(_))
+    == simulation.agenda.queue.unordered().count(it => ticket_in(it.event) is not none)
 }

@@ -59,6 +59,11 @@ fn World.barn_delay(self, barn: Size) -> Duration {
 
 pub fn World.clock(self, node: Node, true_time: Moment) -> Moment { true_time + @offsets[node] }
 
+// The earliest that any clock could read at this true time.
+pub fn World.slowest_clock(self, true_time: Moment) -> Moment {
+  true_time - @conditions.clock_error
+}
+
 // Gives a clock a new error, as a time service's correction would, so it jumps forward or back.
 // Returns how long it keeps that error.
 pub fn World.step_clock(edit self, node: Node) -> Duration {

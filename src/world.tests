@@ -37,4 +37,5 @@ test "a clock is sometimes ahead and sometimes behind, within its error" {
   }
 
   expect errors == Set.of([-2, -1, 0, 1, 2])
+  expect world.slowest_clock(Moment.epoch()).micros() == -2
 }
