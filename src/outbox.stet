@@ -217,7 +217,9 @@ fn Outbox.to_every_replica(self, entry: Entry) -> List<Packet> {
 
   claim is_broadcast(entry, result, @follower_count)
 
-  var packets: List<Packet> = [:to_leader(:submit(entry))]
+  var packets = List<Packet>()
+  packets.reserve(1 + @follower_count)
+  packets.push(:to_leader(:submit(entry)))
   for follower in 0..@follower_count { packets.push(:to_follower(follower, :submit(entry))) }
   packets
 }
