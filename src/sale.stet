@@ -1,7 +1,7 @@
 // A made-up livestock sale: the catalog, and who bids what and when. Bidders don't react to the
 // results, so one seed gives the same sale on any network.
 import random
-import ./auction { Bid, Command, Dollars, Lot }
+import ./auction { Bid, Dollars, Lot }
 import ./messages { ring }
 
 pub data Listing { title: Text, reserve: Dollars }
@@ -13,15 +13,6 @@ pub type Deed = bid(Bid) | hammer(Lot) | sign_off
 pub data Action { after: Duration, gateway: Size, deed: Deed }
 
 pub data Sale { catalog: List<Listing>, actions: List<Action> }
-
-// The entries that the sale leads to, if no bid is turned away.
-pub fn Sale.commands(self) -> List<Command> {
-  @actions.filter_map(action => match action.deed {
-    :bid(bid) => some(Command.bid(bid))
-    :hammer(lot) => some(Command.close(lot))
-    :sign_off => none
-  })
-}
 
 const livestock: List<Text> = [
   "Angus steer", "Hereford heifer", "Jersey cow", "Suffolk ram", "Charolais bull", "Boer goats",

@@ -1,7 +1,8 @@
 // Short ways to write the values that tests need.
-import ./auction { Bid }
+import ./auction { Bid, Command }
 import ./entry { Entry, History, RequestId }
 import ./messages { Placement, Vote }
+import ./sale { Sale }
 
 pub fn at_ms(ms: Int) -> Moment { Moment.from_ms(ms) }
 
@@ -29,4 +30,13 @@ pub fn placed(log: [Entry]) -> Placement {
 // A follower's vote for the last entry of this log.
 pub fn vote_for(follower: Size, log: [Entry]) -> Vote {
   Vote { follower, id: log[log.size - 1].id, history: history_of(log) }
+}
+
+// The entries that a sale leads to, if no bid is turned away.
+pub fn commands_in(planned: Sale) -> List<Command> {
+  planned.actions.filter_map(action => match action.deed {
+    :bid(bid) => some(Command.bid(bid))
+    :hammer(lot) => some(Command.close(lot))
+    :sign_off => none
+  })
 }

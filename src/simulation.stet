@@ -19,6 +19,7 @@ pub data Setup {
 
 type Simulation {
   setup: Setup,
+  command_count: Size,  // The sale's bids and hammers. A signoff leads to no entry.
   world: World,
   cluster: Cluster,
   meter: Meter,
@@ -29,8 +30,7 @@ type Simulation {
 // leader's whole log. A signoff that's later than that can't change anything.
 pub fn run(setup: Setup, sale: Sale) -> Run {
   var simulation = Simulation(setup, sale)
-  commands = sale.commands().size
-  while not simulation.has_settled(commands) { simulation.advance() }
+  while not simulation.has_settled() { simulation.advance() }
   simulation.meter.finish(simulation.cluster.leader.log)
 }
 
@@ -38,6 +38,7 @@ fn Simulation.new(setup: Setup, sale: Sale) -> Simulation {
   reserves = sale.catalog.map(listing => listing.reserve)
   var simulation = Simulation {
     setup,
+    command_count: sale.actions.count(action => action.deed is not :sign_off),
     world: World(setup.conditions, setup.barns, setup.seed),
     cluster: Cluster(
       setup.replicas - 1,
@@ -69,8 +70,8 @@ fn Setup.live_replicas(self) -> List<Replica> {
   [Replica.leader] + List.filled_by(@live_followers(), follower => Replica.follower(follower))
 }
 
-fn Simulation.has_settled(self, commands: Size) -> Bool {
-  requests = commands - @meter.turned_away.size
+fn Simulation.has_settled(self) -> Bool {
+  requests = @command_count - @meter.turned_away.size
   @meter.trips.size == requests
     and @cluster.followers[..@setup.live_followers()].all(it => it.confirmed.size == requests)
 }

@@ -3,6 +3,7 @@ import ./agenda { Event }
 import ./auction { Bid, Lot }
 import ./messages { Placement }
 import ./sale { Listing }
+import ./samples { commands_in }
 import ./outbox
 
 const calm = Conditions { delay: 20ms, jitter: 0s, clock_error: 0s, loss: 0 }
@@ -155,7 +156,7 @@ test "under any conditions, everything that's placed commits once, at its place 
   result = run(setup, planned)
   expect result.trips.map(trip => trip.receipt.commit.placement) == result.log
   expect result.log.map(placement => "{placement.entry.command}").sorted()
-    == planned.commands().map(command => "{command}").sorted()
+    == commands_in(planned).map(command => "{command}").sorted()
 }
 
 // Three lots that overlap, with hammers among the bids. Each bid has a paddle of its own.
@@ -230,7 +231,7 @@ fn model_winner(planned: Sale, log: [Placement], lot: Lot) -> Bid? {
 
   highest = try valid.map(((_, bid)) => bid.dollars).max()
   (gateway, _) = try valid.first_where(((_, bid)) => bid.dollars == highest)
-  for command in planned.commands() {
+  for command in commands_in(planned) {
     if command is :bid(bid) and bid.dollars == highest and valid.has((gateway, bid)) { return bid }
   }
 
@@ -348,7 +349,7 @@ test "with true clocks, an entry that reaches a replica by its deadline is on ti
   setup = Setup { ..three, seed, barns: 3, percentile: 50, conditions, has_last_call }
   planned = jumbled_sale(seed, 3, tight.pause)
   var simulation = Simulation(setup, planned)
-  while not simulation.has_settled(planned.actions.size) {
+  while not simulation.has_settled() {
     next = simulation.agenda.queue.peek() else panic("a tick is always scheduled")
     if ticket_in(next.event) is some(ticket) { check_on_time(simulation.cluster, ticket, next.at) }
     simulation.advance()
@@ -381,7 +382,7 @@ test "no replica sleeps past a deadline, even if its clock jumps, and all end up
   setup = Setup { ..three, seed, conditions }
   planned = sale.generate(seed, 2, 4, 2)
   var simulation = Simulation(setup, planned)
-  while not simulation.has_settled(planned.actions.size) {
+  while not simulation.has_settled() {
     simulation.advance()
     next = simulation.agenda.queue.peek() else panic("a tick is always scheduled")
     if next.at == simulation.agenda.now { continue }

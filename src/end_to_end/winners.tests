@@ -2,6 +2,7 @@
 import server/scenarios { CommandResult, run_command }
 import ../main { ewe_sold, replay, table_rows, with_tool }
 import ../sale
+import ../samples { commands_in }
 
 fn dollars_in(cell: Str) -> Int {
   cell[1..].replace(",", "").to_int() else panic("not a price")
@@ -15,7 +16,7 @@ fn was_taken_before(planned: sale.Sale, one: [Text], other: [Text]) -> Bool {
 
 // In a made-up sale, a paddle bids at only one gateway.
 fn taken_at(planned: sale.Sale, request: Str) -> Int {
-  planned.commands().find_where(command => {
+  commands_in(planned).find_where(command => {
     command is :bid(bid)
       and request == "paddle {bid.paddle} bids ${bid.dollars.with_commas()} on lot {bid.lot + 1}"
   }) else panic("every entry was placed")
