@@ -1,12 +1,5 @@
 import ./sale
-
-fn bid_at(after: Duration, lot: Lot, gateway: Size, paddle: Size, dollars: Int) -> Action {
-  Action { after, gateway, deed: :bid(Bid { lot, paddle, dollars }) }
-}
-
-fn hammer_at(after: Duration, lot: Lot) -> Action {
-  Action { after, gateway: ring, deed: :hammer(lot) }
-}
+import ./samples { bid_at, hammer_at, signoff_at }
 
 test "lots may overlap, bids may follow the hammer, and each limit can be reached" {
   lines: List<Text> = [
@@ -29,10 +22,10 @@ test "lots may overlap, bids may follow the hammer, and each limit can be reache
       Listing { title: "Bœuf", reserve: 1_000_000_000 },
     ],
     actions: [
-      bid_at(0s, 0, ring, 0, 0),
-      bid_at(1500ms, 1, 3, 1_000_000_000, 1_000_000_000),
+      bid_at(0s, from: ring, dollars: 0, lot: 0, paddle: 0),
+      bid_at(1500ms, from: 3, dollars: 1_000_000_000, lot: 1, paddle: 1_000_000_000),
       hammer_at(1500ms, 1),
-      bid_at(90m, 1, 1, 7, 8),
+      bid_at(90m, from: 1, dollars: 8, lot: 1, paddle: 7),
       hammer_at(12h, 0),
     ],
   }
@@ -98,11 +91,11 @@ test "the first wrong line is named, counting those that are skipped" {
 test "a signoff may come before the first lot, straight after a bid, or after the last hammer" {
   text = "0s signoff 3\nlot 1 Cow\n1s bid 1 1 7 8\n1s signoff 1\n2s hammer 1\n12h signoff 2\n"
   expect parse(text, 3).actions == [
-    Action { after: 0s, gateway: 3, deed: :sign_off },
-    bid_at(1s, 0, 1, 7, 8),
-    Action { after: 1s, gateway: 1, deed: :sign_off },
+    signoff_at(0s, 3),
+    bid_at(1s, from: 1, dollars: 8, lot: 0, paddle: 7),
+    signoff_at(1s, 1),
     hammer_at(2s, 0),
-    Action { after: 12h, gateway: 2, deed: :sign_off },
+    signoff_at(12h, 2),
   ]
 }
 

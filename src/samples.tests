@@ -1,8 +1,11 @@
 // Short ways to write the values that tests need.
-import ./auction { Bid, Command }
+import ./auction { Bid, Command, Lot }
 import ./entry { Entry, History, RequestId }
-import ./messages { Placement, Vote }
-import ./sale { Sale }
+import ./messages { Placement, Vote, ring }
+import ./sale { Action, Sale }
+import ./world { Conditions }
+
+pub const calm = Conditions { delay: 20ms, jitter: 0s, clock_error: 0s, loss: 0 }
 
 pub fn at_ms(ms: Int) -> Moment { Moment.from_ms(ms) }
 
@@ -30,6 +33,18 @@ pub fn placed(log: [Entry]) -> Placement {
 // A follower's vote for the last entry of this log.
 pub fn vote_for(follower: Size, log: [Entry]) -> Vote {
   Vote { follower, id: log[log.size - 1].id, history: history_of(log) }
+}
+
+pub fn bid_at(after: Duration, from: Size, dollars: Int, lot: Lot = 0, paddle: Size = 0) -> Action {
+  Action { after, gateway: from, deed: :bid(Bid { lot, paddle, dollars }) }
+}
+
+pub fn hammer_at(after: Duration, lot: Lot = 0) -> Action {
+  Action { after, gateway: ring, deed: :hammer(lot) }
+}
+
+pub fn signoff_at(after: Duration, barn: Size) -> Action {
+  Action { after, gateway: barn, deed: :sign_off }
 }
 
 // The entries that a sale leads to, if no bid is turned away.

@@ -3,23 +3,10 @@ import ./agenda { Event }
 import ./auction { Bid, Lot }
 import ./messages { Placement }
 import ./sale { Listing }
-import ./samples { commands_in }
+import ./samples { bid_at, calm, commands_in, hammer_at, signoff_at }
 import ./outbox
 
-const calm = Conditions { delay: 20ms, jitter: 0s, clock_error: 0s, loss: 0 }
 const three = Setup { seed: 1, replicas: 3, down: 0, barns: 2, percentile: 95, conditions: calm }
-
-fn bid_from(gateway: Size, after: Duration, dollars: Int) -> Action {
-  Action { after, gateway, deed: :bid(Bid { lot: 0, paddle: gateway, dollars }) }
-}
-
-fn hammer_at(after: Duration, lot: Lot = 0) -> Action {
-  Action { after, gateway: 0, deed: :hammer(lot) }
-}
-
-fn signoff(barn: Size, after: Duration) -> Action {
-  Action { after, gateway: barn, deed: :sign_off }
-}
 
 fn one_lot(actions: [Action]) -> Sale {
   Sale { catalog: [Listing { title: "Angus steer", reserve: 100 }], actions }
@@ -43,7 +30,7 @@ test "on a calm network, every request is quick, and takes one round trip with n
 
 test "a bid that's placed before the hammer counts only if its deadline is before it too" {
   hammer = hammer_at(25ms)
-  result = run(three, one_lot([bid_from(2, 0ms, 150), bid_from(2, 10ms, 200), hammer]))
+  result = run(three, one_lot([bid_at(0ms, 2, 150), bid_at(10ms, 2, 200), hammer]))
   expect result.log.map(placement => placement.outcome)
       is [:leading, :closed(some(winner)), :after_close]
     and winner.bid.dollars == 150
@@ -107,12 +94,8 @@ test "a last call waits for the farthest barn, and for the last bid that it take
   hammer = hammer_at(0s)
   (bids, close, refused) = each<(List<Action>, Duration, List<Duration>)>(
     ([], 80ms, []),
-    ([bid_from(2, 30ms, 150)], 140ms, []),
-    (
-      [bid_from(0, 0s, 150), bid_from(1, 20_001us, 150), bid_from(2, 1m, 150)],
-      80ms,
-      [0s, 20_001us, 1m],
-    ),
+    ([bid_at(30ms, 2, 150)], 140ms, []),
+    ([bid_at(0s, 0, 150), bid_at(20_001us, 1, 150), bid_at(1m, 2, 150)], 80ms, [0s, 20_001us, 1m]),
   )
   result = run(Setup { ..three, has_last_call: true }, one_lot([hammer] + bids))
   expect result.closes == [close]
@@ -126,7 +109,7 @@ test "a last call waits for the farthest barn, and for the last bid that it take
 test "with no delay, a barn still takes a bid that's placed as the hammer falls" {
   setup = Setup { ..three, has_last_call: true, conditions: Conditions { ..calm, delay: 0s } }
   hammer = hammer_at(1s)
-  result = run(setup, one_lot([hammer, bid_from(1, 1s, 150), bid_from(1, 1s + 1us, 200)]))
+  result = run(setup, one_lot([hammer, bid_at(1s, 1, 150), bid_at(1s + 1us, 1, 200)]))
   expect result.log.map(placement => placement.outcome) is [:leading, :closed(some(_))]
   expect result.turned_away.map(refusal => refusal.bid.dollars) == [200]
 }
@@ -141,16 +124,25 @@ table Scale | span: Duration {
 type Few = Int where 0 <= it <= 3
 type Loss = Int where 0 <= it <= 50
 
+data Network { delay: Scale, jitter: Scale, clock_error: Scale, loss: Loss }
+
+fn Network.conditions(self) -> Conditions {
+  Conditions {
+    delay: @delay.span,
+    jitter: @jitter.span,
+    clock_error: @clock_error.span,
+    loss: @loss,
+  }
+}
+
 test "under any conditions, everything that's placed commits once, at its place in the log" (
   seed: Int,
-  scales: (Scale, Scale, Scale),
-  loss: Loss,
+  network: Network,
   down: Few,
   spare: Few,
   percentile: Percentile,
 ) {
-  (delay, jitter, clock_error) = (scales.0.span, scales.1.span, scales.2.span)
-  conditions = Conditions { delay, jitter, clock_error, loss }
+  conditions = network.conditions()
   setup = Setup { seed, replicas: 2 * down + 1 + spare, down, barns: 2, percentile, conditions }
   planned = sale.generate(seed, 2, 6, 2)
   result = run(setup, planned)
@@ -165,8 +157,8 @@ fn jumbled_sale(seed: Int, barns: Size, pause: Duration) -> Sale {
   for lot in 0..3 { actions.push(hammer_at(after, lot)) }
 
   for paddle in 0..15 {
-    bid = Bid { lot: rng.below(3), paddle, dollars: rng.between(99, 103) }
-    actions.push(Action { after, gateway: rng.between(0, barns), deed: :bid(bid) })
+    (lot, dollars) = (rng.below(3), rng.between(99, 103))
+    actions.push(bid_at(after, rng.between(0, barns), dollars, lot, paddle))
   }
 
   rng.shuffle(edit actions)
@@ -180,16 +172,14 @@ fn jumbled_sale(seed: Int, barns: Size, pause: Duration) -> Sale {
 
 test "under any conditions, a last call turns away only late bids, and closes after the rest" (
   seed: Int,
-  scales: (Scale, Scale, Scale),
-  loss: Loss,
+  network: Network,
   down: Few,
   barns: Few,
 ) {
-  (delay, jitter, clock_error) = (scales.0.span, scales.1.span, scales.2.span)
-  conditions = Conditions { delay, jitter, clock_error, loss }
+  conditions = network.conditions()
   replicas = 2 * down + 1
   setup = Setup { seed, replicas, down, barns, percentile: 95, conditions, has_last_call: true }
-  check_last_calls(setup, jumbled_sale(seed, barns, delay + jitter))
+  check_last_calls(setup, jumbled_sale(seed, barns, conditions.delay + conditions.jitter))
 }
 
 fn check_last_calls(setup: Setup, planned: Sale) {
@@ -240,14 +230,12 @@ fn model_winner(planned: Sale, log: [Placement], lot: Lot) -> Bid? {
 
 test "under any conditions, a gateway's equal bids lead and win in the order that it took them" (
   seed: Int,
-  scales: (Scale, Scale, Scale),
-  loss: Loss,
+  network: Network,
   barns: Few,
   has_last_call: Bool,
 ) {
-  (delay, jitter, clock_error) = (scales.0.span, scales.1.span, scales.2.span)
-  conditions = Conditions { delay, jitter, clock_error, loss }
-  planned = jumbled_sale(seed, barns, delay + jitter)
+  conditions = network.conditions()
+  planned = jumbled_sale(seed, barns, conditions.delay + conditions.jitter)
   log = run(Setup { ..three, seed, barns, conditions, has_last_call }, planned).log
   for at, placement in log {
     match placement.entry.command {
@@ -264,9 +252,9 @@ fn with_signoffs(planned: Sale, barns: Size) -> Sale {
   var actions = planned.actions
   for barn in 1..=barns {
     if actions.find_last_where(action => action.gateway == barn) is some(last) {
-      actions.insert(last + 1, signoff(barn, actions[last].after))
+      actions.insert(last + 1, signoff_at(actions[last].after, barn))
     } else {
-      actions.insert(0, signoff(barn, 0s))
+      actions.insert(0, signoff_at(0s, barn))
     }
   }
 
@@ -275,15 +263,13 @@ fn with_signoffs(planned: Sale, barns: Size) -> Sale {
 
 test "under any conditions, a signoff loses no bid, and changes nothing without a last call" (
   seed: Int,
-  scales: (Scale, Scale, Scale),
-  loss: Loss,
+  network: Network,
   down: Few,
   leaving: Few,
 ) {
-  (delay, jitter, clock_error) = (scales.0.span, scales.1.span, scales.2.span)
-  conditions = Conditions { delay, jitter, clock_error, loss }
+  conditions = network.conditions()
   setup = Setup { seed, replicas: 2 * down + 1, down, barns: 3, percentile: 95, conditions }
-  plain = jumbled_sale(seed, 3, delay + jitter)
+  plain = jumbled_sale(seed, 3, conditions.delay + conditions.jitter)
   planned = with_signoffs(plain, leaving)
   check_last_calls(Setup { ..setup, has_last_call: true }, planned)
   expect run(setup, planned) == run(setup, plain)
@@ -293,19 +279,19 @@ test "under any conditions, a signoff loses no bid, and changes nothing without 
 test "a close waits for a barn only until its word arrives, which follows its last commit" {
   hammer = hammer_at(1s)
   (actions, close) = each<(List<Action>, Duration)>(
-    ([signoff(1, 0s), hammer], 80ms),
-    ([signoff(2, 0s), hammer], 60ms),
-    ([signoff(1, 0s), signoff(2, 970ms), hammer], 20ms),
-    ([signoff(1, 0s), signoff(2, 971ms), hammer], 21ms),
-    ([signoff(1, 0s), hammer, signoff(2, 1010ms)], 60ms),
-    ([signoff(1, 0s), hammer, signoff(2, 12h)], 80ms),
-    ([signoff(1, 0s), bid_from(2, 960ms, 150), signoff(2, 960ms), hammer], 70ms),
+    ([signoff_at(0s, 1), hammer], 80ms),
+    ([signoff_at(0s, 2), hammer], 60ms),
+    ([signoff_at(0s, 1), signoff_at(970ms, 2), hammer], 20ms),
+    ([signoff_at(0s, 1), signoff_at(971ms, 2), hammer], 21ms),
+    ([signoff_at(0s, 1), hammer, signoff_at(1010ms, 2)], 60ms),
+    ([signoff_at(0s, 1), hammer, signoff_at(12h, 2)], 80ms),
+    ([signoff_at(0s, 1), bid_at(960ms, 2, 150), signoff_at(960ms, 2), hammer], 70ms),
   )
   expect run(Setup { ..three, has_last_call: true }, one_lot(actions)).closes == [close]
 }
 
 test "each of the lots that one word closes is timed from its own hammer" {
-  actions = [signoff(1, 0s), hammer_at(1s, 1), hammer_at(1005ms, 0), signoff(2, 1010ms)]
+  actions = [signoff_at(0s, 1), hammer_at(1s, 1), hammer_at(1005ms, 0), signoff_at(1010ms, 2)]
   planned = Sale { catalog: List.filled(2, Listing { title: "Ewe", reserve: 100 }), actions }
   result = run(Setup { ..three, has_last_call: true }, planned)
   expect result.log.map(placement => placement.entry.command) == [:close(1), :close(0)]
@@ -314,7 +300,7 @@ test "each of the lots that one word closes is timed from its own hammer" {
 
 test "word that's lost is sent again without a call, so a later hammer closes at once" (seed: Int) {
   setup = Setup { ..three, seed, has_last_call: true, conditions: Conditions { ..calm, loss: 50 } }
-  result = run(setup, one_lot([signoff(1, 0s), signoff(2, 0s), hammer_at(10s)]))
+  result = run(setup, one_lot([signoff_at(0s, 1), signoff_at(0s, 2), hammer_at(10s)]))
   expect result.closes == result.trips.map(trip => trip.took)
 }
 

@@ -1,4 +1,5 @@
-const calm = Conditions { delay: 20ms, jitter: 0s, clock_error: 0s, loss: 0 }
+import ./samples { calm }
+
 const leader = Node.replica(:leader)
 
 test "with no jitter, a packet takes its link's delay in either direction" {
