@@ -1,9 +1,10 @@
 // Turns a run into text for people.
 import unicode { format_table }
-import ./auction { Best, Command, Outcome }
+import ./auction { Best, Command, Lot, Outcome }
+import ./columns { Column, lay_out, left, right }
 import ./messages { Replica, ring }
 import ./meter { Run, Trip }
-import ./quorum
+import ./quorum { Route }
 import ./sale { Sale }
 import ./simulation { Setup }
 import ./world { Conditions }
@@ -28,11 +29,13 @@ fn heading(setup: Setup) -> Text {
     + "Delay {delay}, jitter {jitter}, clock error {clock_error}, loss {loss}%.\n"
 }
 
-// Each winner is the one that the ring was told of when the lot's closing entry committed.
-pub fn winners(setup: Setup, sale: Sale, run: Run) -> Text {
-  var rows: List<List<Text>> = [["lot", "stock", "reserve", "price", "buyer", "missed the close"]]
-  if setup.has_last_call { rows[0].push("turned away") }
-  var missed = List.filled(sale.catalog.size, 0), turned_away = List.filled(sale.catalog.size, 0)
+data LotResult { lot: Lot, winner: Best?, missed: Size, turned_away: Size }
+
+// The lots in the order that they closed. Each winner is the one that the ring was told of when the
+// lot's closing entry committed.
+fn lot_results(sale: Sale, run: Run) -> List<LotResult> {
+  var missed = List.filled(sale.catalog.size, Size(0))
+  var turned_away = List.filled(sale.catalog.size, Size(0))
   for refusal in run.turned_away { turned_away[refusal.bid.lot] += 1 }
   for placement in run.log {
     if placement.entry.command is :bid(bid) and placement.outcome is :after_close {
@@ -40,29 +43,31 @@ pub fn winners(setup: Setup, sale: Sale, run: Run) -> Text {
     }
   }
 
+  var results = List<LotResult>()
   for trip in run.trips {
     placement = trip.receipt.commit.placement
     (:close(lot), :closed(winner)) = (placement.entry.command, placement.outcome) else continue
-    listing = sale.catalog[lot]
-    (price, buyer) = if winner is some(best) {
-      (money(best.bid.dollars), describe_buyer(best))
-    } else {
-      ("-", "not sold")
-    }
-
-    var row: List<Text> = [
-      "{lot + 1}",
-      listing.title,
-      money(listing.reserve),
-      price,
-      buyer,
-      "{missed[lot]}",
-    ]
-    if setup.has_last_call { row.push("{turned_away[lot]}") }
-    rows.push(row)
+    results.push(LotResult { lot, winner, missed: missed[lot], turned_away: turned_away[lot] })
   }
 
-  format_table(rows, [:right, :left, :right, :right, :left, :right, :right])
+  results
+}
+
+pub fn winners(setup: Setup, sale: Sale, run: Run) -> Text {
+  lots = lot_results(sale, run)
+  var columns: List<Column> = [
+    right("lot", lots.map(it => "{it.lot + 1}")),
+    left("stock", lots.map(it => sale.catalog[it.lot].title)),
+    right("reserve", lots.map(it => money(sale.catalog[it.lot].reserve))),
+    right("price", lots.map(it => it.winner.map(best => money(best.bid.dollars)) else "-")),
+    left("buyer", lots.map(it => it.winner.map(best => describe_buyer(best)) else "not sold")),
+    right("missed the close", lots.map(it => "{it.missed}")),
+  ]
+  if setup.has_last_call {
+    columns.push(right("turned away", lots.map(it => "{it.turned_away}")))
+  }
+
+  lay_out(columns)
 }
 
 fn describe_buyer(best: Best) -> Text {
@@ -117,21 +122,28 @@ fn holding(run: Run) -> Text {
   format_table(rows, [:left, :right, :right, :right, :right])
 }
 
+data Paths { quick: Size, slow: Size }
+
+fn count_paths(routes: [Route]) -> Paths {
+  Paths { quick: routes.count(it => it == :quick), slow: routes.count(it => it == :slow) }
+}
+
+fn path_columns(counts: [Paths]) -> List<Column> {
+  [right("quick", counts.map(it => "{it.quick}")), right("slow", counts.map(it => "{it.slow}"))]
+}
+
 fn gateways(setup: Setup, run: Run) -> Text {
-  var rows: List<List<Text>> = [["gateway", "quick", "slow", "mean stamp ahead", "mean commit"]]
   var by_gateway = List.filled(setup.barns + 1, List<read Trip>())
   for trip in run.trips { by_gateway[trip.receipt.sent.id.gateway].push(trip) }
-  for gateway, trips in by_gateway {
-    rows.push([
-      gateway_name(gateway),
-      "{trips.count(trip => trip.receipt.commit.route == :quick)}",
-      "{trips.count(trip => trip.receipt.commit.route == :slow)}",
-      mean(trips.map(trip => trip.margin)),
-      mean(trips.map(trip => trip.took)),
-    ])
-  }
-
-  format_table(rows, [:left, :right, :right, :right, :right])
+  paths = by_gateway.map(trips => count_paths(trips.map(it => it.receipt.commit.route)))
+  var columns: List<Column> = [
+    left("gateway", List.filled_by(by_gateway.size, gateway => gateway_name(gateway))),
+  ]
+  columns += path_columns(paths) + [
+    right("mean stamp ahead", by_gateway.map(trips => mean(trips.map(it => it.margin)))),
+    right("mean commit", by_gateway.map(trips => mean(trips.map(it => it.took)))),
+  ]
+  lay_out(columns)
 }
 
 fn last_call(run: Run) -> Text {
@@ -152,34 +164,51 @@ fn last_call(run: Run) -> Text {
   format_table(rows, [:left, :left, :right]) + summary
 }
 
+// What a sweep keeps of one run.
+data Summary {
+  conditions: Conditions,
+  paths: Paths,
+  restamped: Size,
+  missed: Size,
+  mean_hold: Text,
+  mean_commit: Text,
+  mean_close: Text,
+}
+
 // A table with a row for each run of a sweep.
-pub type Comparison { has_last_call: Bool, rows: List<List<Text>> = [] }
+pub type Comparison { has_last_call: Bool, runs: List<Summary> = [] }
 
 pub fn Comparison.new(has_last_call: Bool = false) -> Comparison { Comparison { has_last_call } }
 
 pub fn Comparison.add(edit self, conditions: Conditions, run: Run) {
-  var row: List<Text> = [
-    "{conditions.delay}",
-    "{conditions.jitter}",
-    "{conditions.clock_error}",
-    "{run.trips.count(trip => trip.receipt.commit.route == :quick)}",
-    "{run.trips.count(trip => trip.receipt.commit.route == :slow)}",
-    "{run.trips.count(trip => trip.receipt.was_restamped())}",
-    "{run.log.count(placement => placement.outcome is :after_close)}",
-    mean(run.holds.values().flat_map(holds => holds)),
-    mean(run.trips.map(trip => trip.took)),
-  ]
-  if @has_last_call { row.push(mean(run.closes)) }
-  @rows.push(row)
+  @runs.push(Summary {
+    conditions,
+    paths: count_paths(run.trips.map(trip => trip.receipt.commit.route)),
+    restamped: run.trips.count(trip => trip.receipt.was_restamped()),
+    missed: run.log.count(placement => placement.outcome is :after_close),
+    mean_hold: mean(run.holds.values().flat_map(holds => holds)),
+    mean_commit: mean(run.trips.map(trip => trip.took)),
+    mean_close: mean(run.closes),
+  })
 }
 
 pub fn Comparison.describe(self) -> Text {
-  var header: List<Text> = [
-    "delay", "jitter", "clock error", "quick", "slow", "restamped", "missed the close", "mean hold",
-    "mean commit",
+  var columns: List<Column> = [
+    right("delay", @runs.map(it => "{it.conditions.delay}")),
+    right("jitter", @runs.map(it => "{it.conditions.jitter}")),
+    right("clock error", @runs.map(it => "{it.conditions.clock_error}")),
   ]
-  if @has_last_call { header.push("mean close") }
-  format_table([header] + @rows, List.filled(header.size, unicode.Align.right))
+  columns += path_columns(@runs.map(it => it.paths)) + [
+    right("restamped", @runs.map(it => "{it.restamped}")),
+    right("missed the close", @runs.map(it => "{it.missed}")),
+    right("mean hold", @runs.map(it => it.mean_hold)),
+    right("mean commit", @runs.map(it => it.mean_commit)),
+  ]
+  if @has_last_call {
+    columns.push(right("mean close", @runs.map(it => it.mean_close)))
+  }
+
+  lay_out(columns)
 }
 
 fn describe_command(command: Command) -> Text {

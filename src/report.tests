@@ -17,5 +17,6 @@ test "each count in a sweep's row is that of its run, for any number of replicas
 
   var comparison = Comparison()
   comparison.add(conditions, run)
-  expect comparison.rows[0][3..7].join(" ") == "{quick} {run.log.size - quick} {restamped} {missed}"
+  cells = comparison.describe().lines()[1].words().list()
+  expect cells[3..7].join(" ") == "{quick} {run.log.size - quick} {restamped} {missed}"
 }
