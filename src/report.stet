@@ -1,5 +1,4 @@
 // Turns a run into text for people.
-import unicode { format_table }
 import ./auction { Best, Command, Lot, Outcome }
 import ./columns { Column, lay_out, left, right }
 import ./messages { Replica, ring }
@@ -75,51 +74,47 @@ fn describe_buyer(best: Best) -> Text {
 }
 
 fn slow_path(run: Run) -> Text {
-  var rows: List<List<Text>> = [["entry", "from", "request", "result", "took", "why"]]
+  var slow = List<read Trip>(), reasons = List<Text>()
   for trip in run.trips {
     setback = trip.receipt.setback() else continue
-    rows.push(trip_cells(trip) + [setback.description])
+    slow.push(trip)
+    reasons.push(setback.description)
   }
 
-  slow = rows.size - 1
-  summary = "{slow} of {run.trips.size} took the slow path.\n"
-  if slow == 0 { return summary }
-  format_table(rows, [:right, :left, :left, :left, :right]) + summary
+  summary = "{slow.size} of {run.trips.size} took the slow path.\n"
+  if slow.is_empty() { return summary }
+  trip_table(slow, left("why", reasons)) + summary
 }
 
 pub fn committed_order(run: Run) -> Text {
-  var rows: List<List<Text>> = [["entry", "from", "request", "result", "took", "path"]]
+  var trips = List<read Trip>(), paths = List<Text>()
   for trip in run.trips {
-    rows.push(trip_cells(trip) + [trip.receipt.commit.route.name])
+    trips.push(trip)
+    paths.push(trip.receipt.commit.route.name)
   }
 
-  "Committed order\n" + format_table(rows, [:right, :left, :left, :left, :right])
+  "Committed order\n" + trip_table(trips, left("path", paths))
 }
 
-fn trip_cells(trip: Trip) -> List<Text> {
-  placement = trip.receipt.commit.placement
-  [
-    "{placement.position + 1}",
-    gateway_name(placement.entry.id.gateway),
-    describe_command(placement.entry.command),
-    describe_outcome(placement.outcome),
-    milliseconds(trip.took.micros()),
-  ]
+fn trip_table(trips: [read Trip], take last: Column) -> Text {
+  lay_out([
+    right("entry", trips.map(it => "{it.receipt.commit.placement.position + 1}")),
+    left("from", trips.map(it => gateway_name(it.receipt.commit.placement.entry.id.gateway))),
+    left("request", trips.map(it => describe_command(it.receipt.commit.placement.entry.command))),
+    left("result", trips.map(it => describe_outcome(it.receipt.commit.placement.outcome))),
+    right("took", trips.map(it => milliseconds(it.took.micros()))),
+    last,
+  ])
 }
 
 fn holding(run: Run) -> Text {
-  var rows: List<List<Text>> = [["replica", "released", "mean", "longest", "total"]]
-  for replica, holds in run.holds {
-    rows.push([
-      replica_name(replica),
-      "{holds.size}",
-      mean(holds),
-      longest(holds),
-      milliseconds(total_micros(holds)),
-    ])
-  }
-
-  format_table(rows, [:left, :right, :right, :right, :right])
+  lay_out([
+    left("replica", run.holds.map((replica, _) => replica_name(replica))),
+    right("released", run.holds.map((_, holds) => "{holds.size}")),
+    right("mean", run.holds.map((_, holds) => mean(holds))),
+    right("longest", run.holds.map((_, holds) => longest(holds))),
+    right("total", run.holds.map((_, holds) => milliseconds(total_micros(holds)))),
+  ])
 }
 
 data Paths { quick: Size, slow: Size }
@@ -152,16 +147,11 @@ fn last_call(run: Run) -> Text {
     + "mean {mean(run.closes)}, longest {longest(run.closes)}.\n"
   if run.turned_away.is_empty() { return summary }
 
-  var rows: List<List<Text>> = [["from", "turned away", "after the hammer"]]
-  for refusal in run.turned_away {
-    rows.push([
-      gateway_name(refusal.gateway),
-      describe_command(:bid(refusal.bid)),
-      milliseconds(refusal.after_hammer.micros()),
-    ])
-  }
-
-  format_table(rows, [:left, :left, :right]) + summary
+  lay_out([
+    left("from", run.turned_away.map(it => gateway_name(it.gateway))),
+    left("turned away", run.turned_away.map(it => describe_command(:bid(it.bid)))),
+    right("after the hammer", run.turned_away.map(it => milliseconds(it.after_hammer.micros()))),
+  ]) + summary
 }
 
 // What a sweep keeps of one run.
