@@ -11,7 +11,7 @@ fn offer(lot: Lot, paddle: Size, dollars: Dollars, gateway: Size = 0) -> Entry {
 
 fn closing(lot: Lot) -> Entry { request(0, 99, :close(lot)) }
 
-test "a lot goes to the earliest of its highest bids, and later ones change nothing" {
+test "a lot goes to its highest valid bid before the close, and later bids change nothing" {
   var auction = Auction([100, 100])
   expect auction.apply(offer(0, 1, 99)) == :below_reserve
   expect auction.apply(offer(0, 2, 100)) == :leading

@@ -2,7 +2,7 @@ import ./auction { Command }
 import ./outbox { patience }
 import ./samples { at_ms, placed, vote_for }
 
-// Without a last call, a gateway answers no message.
+// Gives a gateway a message that it should send nothing for.
 fn Gateway.hear(edit self, message: ToGateway) { expect @receive(message, at_ms(0)).is_empty() }
 
 fn calls(barns: [Size]) -> List<Packet> {

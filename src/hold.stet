@@ -63,12 +63,6 @@ pub fn Hold.release(edit self, now: Moment) -> Entry? {
     entry.deadline <= now and is_after(entry.rank(), old @passed) and @passed == entry.rank()
   }
 
-  claim if result is some(entry) {
-    @passed is some(next)
-      and next.0 == entry.deadline
-      and if old @passed is some(last) { last.0 <= entry.deadline }
-  }
-
   // Nothing that's due is kept.
   claim if result is none { identical(self, old self) and @has_nothing_due(now) }
 

@@ -1,5 +1,5 @@
-// A made-up livestock sale: the catalog, and who bids what and when. Bidders don't react to the
-// results, so one seed gives the same sale on any network.
+// A livestock sale: the catalog, and who does what and when. It's read from a file, or made up
+// here.
 import random
 import ./auction { Bid, Dollars, Lot }
 import ./messages { ring }
@@ -22,6 +22,7 @@ const livestock: List<Text> = [
 const paddles_per_gateway = 8
 const pause_between_lots = 500ms
 
+// Makes up a sale. Bidders don't react to the results, so one seed gives the same on any network.
 pub fn generate(seed: Int, lots: Size, bids_per_lot: Size, barns: Size) -> Sale {
   var rng = random.stream(seed, 0), sale = Sale { catalog: [], actions: [] }, after = 0s
   for lot in 0..lots {
