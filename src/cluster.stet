@@ -201,12 +201,26 @@ pub fn Cluster.step(edit self, input: Input, now: Moment) -> List<Ticket> {
 
 fn Cluster.take_bid(edit self, gateway: Size, bid: Bid, now: Moment) -> List<Packet> {
   claim every packet in result { @is_honest(packet) }
+  claim every at, it in @gateways {
+    if at == gateway and (old @gateways)[at].takes(bid) {
+      it.outbox.placed_since((old @gateways)[at].outbox, :bid(bid))
+    } else {
+      it.placed_no_bid_since((old @gateways)[at])
+    }
+  }
 
   @gateways[gateway].take_bid(bid, now)
 }
 
 fn Cluster.hammer(edit self, gateway: Size, lot: Lot, now: Moment) -> List<Packet> {
   claim every packet in result { @is_honest(packet) }
+  claim every at, it in @gateways {
+    if at == gateway and not @has_last_call {
+      it.outbox.placed_since((old @gateways)[at].outbox, :close(lot))
+    } else {
+      it.placed_no_bid_since((old @gateways)[at])
+    }
+  }
 
   @gateways[gateway].hammer(lot, now)
 }

@@ -6,8 +6,9 @@ part of gateway
 pub type LastCalls {
   pub readonly barn_count: Size,
   awaited: Map<Lot, Set<Size>> = Map(),  // The barns yet to answer each unfinished last call.
-  hammered: List<Lot> = [],  // In the order of their hammers, which a removal upsets in `awaited`.
-  gone: Set<Size> = Set(),  // The ring has word that these barns have signed off.
+  gone: Set<Size> = Set(),               // The ring has word that these barns have signed off.
+  // Each lot in the order of its hammer. `awaited` loses that order whenever a lot is removed.
+  hammered: List<Lot> = [],
 }
   claim every lot, _ in @awaited { @hammered.has(lot) }
   claim every method except [begin] { @hammered == old @hammered }
