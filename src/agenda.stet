@@ -17,11 +17,11 @@ pub type Event =
 // its place by rank.
 fn Event.goes_last(self) -> Bool { self is :arrive_and_wake(_, _) | :alarm(_) }
 
-pub data Scheduled { at: Moment, sequence: Int, event: Event }
+// This keeps `goes_last` beside the time, since looking into each event makes a large heap slower.
+pub data Scheduled { at: Moment, goes_last: Bool, sequence: Int, event: Event }
 
 fn is_sooner(a: Scheduled, b: Scheduled) -> Bool {
-  if a.at != b.at { return a.at < b.at }
-  (a.event.goes_last(), a.sequence) < (b.event.goes_last(), b.sequence)
+  (a.at, a.goes_last, a.sequence) < (b.at, b.goes_last, b.sequence)
 }
 
 pub type Agenda {
@@ -34,7 +34,8 @@ pub type Agenda {
 pub fn Agenda.new() -> Agenda { Agenda {} }
 
 pub fn Agenda.schedule(edit self, wait: Duration, event: Event) {
-  @queue.push(Scheduled { at: @now + wait, sequence: @next_sequence, event }, is_sooner)
+  goes_last = event.goes_last()
+  @queue.push(Scheduled { at: @now + wait, goes_last, sequence: @next_sequence, event }, is_sooner)
   @next_sequence += 1
 }
 
